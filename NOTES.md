@@ -1,0 +1,14 @@
+# Notes
+
+## Open questions
+- **What does today rule out?** SPEC.md names rentals, which lie ahead, and reports, which lie behind. So the caller has to say which it wants, with `period`. Today itself is allowed either way.
+- **Is a length counted in days or in nights?** It's in days, with both ends counted. So a range can't end on a blocked day, even as a morning of departure.
+- **Should a click before the first day begin a new range?** It doesn't. That day can't complete the range, so it's shown as unavailable and the click is refused. Escape or `clear` begins again.
+
+## What must always hold
+1. I'm offered a first day only if there's a last day that goes with it.
+2. My finished range never includes a blocked day, and keeps to the other rules too, even if they change while I'm choosing.
+3. No allowed range is kept from me.
+4. A click does what the cell said that it would, and the reason that I'm given for an unavailable day is true.
+5. Each month shows every one of its dates exactly once, under the right weekday.
+6. I can always see the day that has the focus.
