@@ -1,0 +1,71 @@
+// Answers which days may start or end a range. An answer takes a few binary searches of the blocked
+// days, however long the range is.
+import time { Date, DayNumber }
+import ./rules { InvalidRules, Reason, Rules, Weekday, is_within, precedes }
+
+// `blocked` has the rules' blocked days, in order.
+pub type Availability { pub readonly rules: Rules, blocked: List<DayNumber> }
+  claim @rules.min_days >= 1
+  claim @blocked.is_sorted()
+  claim every day in @rules.blocked { @blocked.has(time.epoch_day(day)) }
+  claim every number in @blocked {
+    any day in @rules.blocked { time.epoch_day(day) == number }
+  }
+
+pub fn Availability.new(take rules: Rules) -> Availability fails InvalidRules {
+  claim fails == ((old rules).mistake() is not none)
+  claim if succeeds { result.rules == old rules }
+
+  if rules.mistake() is some(mistake) { fail mistake }
+  blocked = rules.blocked.map(day => day.day_number()).sorted()
+  Availability { rules, blocked }
+}
+
+// Returns why this range isn't allowed, or none if it is. The first day's faults come first.
+pub fn Availability.range_refusal(self, first: Date, last: Date) -> Reason? {
+  claim (result is none) == @rules.allows(first, last)
+
+  if @first_day_refusal(first) is some(reason) { return reason }
+  if @day_refusal(last) is some(reason) { return reason }
+
+  length = time.days_between(first, last) + 1
+  if length < 1 { return :before_start }
+  if @first_blocked(first, last) is some(day) { return :crosses_blocked(day) }
+  if length < @rules.min_days { return :too_short(@rules.min_days) }
+  if @rules.max_days is some(most) and length > most { return :too_long(most) }
+  if not is_on(last, @rules.end_weekdays) { return :not_an_end_weekday }
+  none
+}
+
+// Returns why no range can start on this day, wherever it might end.
+fn Availability.first_day_refusal(self, day: Date) -> Reason? {
+  if @day_refusal(day) is some(reason) { return reason }
+  if not is_on(day, @rules.start_weekdays) { return :not_a_start_weekday }
+  none
+}
+
+// Returns why no range can include this day.
+fn Availability.day_refusal(self, day: Date) -> Reason? {
+  if @rules.period is :future and day.is_before(@rules.today) { return :in_the_past }
+  if @rules.period is :past and day.is_after(@rules.today) { return :in_the_future }
+  if @rules.earliest is some(earliest) and day.is_before(earliest) { return :too_early }
+  if @rules.latest is some(latest) and day.is_after(latest) { return :too_late }
+  if @first_blocked(day, day) is not none { return :blocked }
+  none
+}
+
+fn Availability.first_blocked(self, first: Date, last: Date) -> Date? {
+  claim if result is some(day) { @rules.blocked.has(day) and is_within(day, first, last) }
+  claim every day in @rules.blocked {
+    if is_within(day, first, last) { result is some(found) and not precedes(day, found) }
+  }
+
+  from = first.day_number()
+  next = try @blocked.get(@blocked.partition_point(number => number < from))
+  if next <= last.day_number() { Date.from_day_number(next) } else { none }
+}
+
+fn is_on(day: Date, weekdays: [Weekday]) -> Bool {
+  number = day.weekday()
+  weekdays.any(weekday => weekday.number == number)
+}

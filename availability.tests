@@ -1,0 +1,61 @@
+import ./helpers { date, july, rental }
+
+test "rules that contradict themselves are refused" {
+  expect Availability(Rules {
+    ..rental(),
+    min_days: each(0, Int.min_value()),
+  }) fails :min_days_below_one
+
+  expect Availability(Rules { ..rental(), min_days: 3, max_days: 2 }) fails :max_days_below_min
+  expect Availability(Rules {
+    ..rental(),
+    earliest: july(9),
+    latest: july(8),
+  }) fails :latest_before_earliest
+
+  expect Availability(Rules { ..rental(), start_weekdays: [] }) fails :no_start_weekdays
+  expect Availability(Rules { ..rental(), end_weekdays: [] }) fails :no_end_weekdays
+}
+
+test "today is in both the future and the past" {
+  future = Availability(Rules { today: july(10), period: :future })
+  expect future.range_refusal(july(10), july(11)) is none
+  expect future.range_refusal(july(9), july(11)) == :in_the_past
+
+  past = Availability(Rules { today: july(10), period: :past })
+  expect past.range_refusal(july(9), july(10)) is none
+  expect past.range_refusal(july(9), july(11)) == :in_the_future
+
+  any_time = Availability(Rules { today: july(10), period: :any_time })
+  expect any_time.range_refusal(date("0000-01-01"), date("9999-12-31")) is none
+}
+
+test "the earliest and latest days are allowed, and nothing beyond them" {
+  days = Availability(Rules { ..rental(), earliest: july(5), latest: july(20) })
+  expect days.range_refusal(july(5), july(20)) is none
+  expect days.range_refusal(july(4), july(20)) == :too_early
+  expect days.range_refusal(july(5), july(21)) == :too_late
+}
+
+test "a range can't start on, end on or cross a blocked day" {
+  days = Availability(Rules { ..rental(), blocked: [july(20), july(10), july(20), july(15)] })
+  expect days.range_refusal(july(11), july(14)) is none
+  expect days.range_refusal(july(10), july(14)) == :blocked
+  expect days.range_refusal(july(11), july(15)) == :blocked
+  expect days.range_refusal(july(11), july(25)) == :crosses_blocked(july(15))
+}
+
+test "a length counts both ends" {
+  days = Availability(Rules { ..rental(), min_days: 3, max_days: 5 })
+  expect days.range_refusal(july(10), july(9)) == :before_start
+  expect days.range_refusal(july(10), july(11)) == :too_short(3)
+  expect days.range_refusal(july(10), july(each(12, 14))) is none
+  expect days.range_refusal(july(10), july(15)) == :too_long(5)
+}
+
+test "each end has its own weekdays" {
+  days = Availability(Rules { ..rental(), start_weekdays: [:saturday], end_weekdays: [:friday] })
+  expect days.range_refusal(july(3), july(9)) is none
+  expect days.range_refusal(july(2), july(9)) == :not_a_start_weekday
+  expect days.range_refusal(july(3), july(10)) == :not_an_end_weekday
+}

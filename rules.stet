@@ -1,0 +1,129 @@
+// What a caller asks of a range, and the reasons for which a day can be refused.
+import time { Date }
+
+// The numbers are those of `Date.weekday`.
+pub table Weekday | number: Int {
+  monday          | 1
+  tuesday         | 2
+  wednesday       | 3
+  thursday        | 4
+  friday          | 5
+  saturday        | 6
+  sunday          | 7
+}
+
+// Which side of today a range has to be on. Today itself is on both.
+pub type Period = future | past | any_time
+
+pub data Rules {
+  today: Date,
+  period: Period,
+  // These narrow the period, as for a day's notice or the date when records began.
+  earliest: Date? = none,
+  latest: Date? = none,
+  // These may be in any order, and may repeat.
+  blocked: List<Date> = [],
+  // A length counts both the first and the last day, so three nights are four days.
+  min_days: Int = 1,
+  max_days: Int? = none,
+  start_weekdays: List<Weekday> = Weekday.all,
+  end_weekdays: List<Weekday> = Weekday.all,
+}
+
+// Rules like these would make every day unavailable, which is never what their author meant.
+pub type InvalidRules =
+  | min_days_below_one
+  | max_days_below_min
+  | latest_before_earliest
+  | no_start_weekdays
+  | no_end_weekdays
+
+InvalidRules is Shown {
+  fn text(self) -> Text {
+    match self {
+      :min_days_below_one => "min_days is less than 1"
+      :max_days_below_min => "max_days is less than min_days"
+      :latest_before_earliest => "latest is before earliest"
+      :no_start_weekdays => "start_weekdays is empty"
+      :no_end_weekdays => "end_weekdays is empty"
+    }
+  }
+}
+
+internal fn Rules.mistake(self) -> InvalidRules? {
+  if @min_days < 1 { return :min_days_below_one }
+  if @max_days is some(most) and most < @min_days { return :max_days_below_min }
+  if @earliest is some(earliest) and @latest is some(latest) and latest < earliest {
+    return :latest_before_earliest
+  }
+
+  if @start_weekdays.is_empty() { return :no_start_weekdays }
+  if @end_weekdays.is_empty() { return :no_end_weekdays }
+  none
+}
+
+// Why a day is unavailable. If several reasons apply, the first one here is given.
+pub type Reason =
+  | in_the_past
+  | in_the_future
+  | too_early
+  | too_late
+  | blocked
+  | not_a_start_weekday
+  | before_start
+  | crosses_blocked(Date)
+  | too_short(min_days: Int)
+  | too_long(max_days: Int)
+  | not_an_end_weekday
+
+Reason is Shown {
+  fn text(self) -> Text {
+    match self {
+      :in_the_past => "this day is in the past"
+      :in_the_future => "this day is in the future"
+      :too_early => "this day is too early"
+      :too_late => "this day is too late"
+      :blocked => "this day is blocked"
+      :not_a_start_weekday => "a range can't start on this weekday"
+      :before_start => "this day is before the first day"
+      :crosses_blocked(day) => "the range would include {day}, which is blocked"
+      :too_short(days) => "a range has to be at least {days.with_noun("day", "days")} long"
+      :too_long(days) => "a range can be at most {days.with_noun("day", "days")} long"
+      :not_an_end_weekday => "a range can't end on this weekday"
+    }
+  }
+}
+
+// The rest says what the rules mean. Claims are written in these terms, and no code calls them.
+
+pub spec fn Rules.allows(self, first: Date, last: Date) -> Bool {
+  1 <= length(first, last)
+    and @min_days <= length(first, last)
+    and (if @max_days is some(most) { length(first, last) <= most })
+    and @is_in_period(first)
+    and @is_in_period(last)
+    and falls_on(first, @start_weekdays)
+    and falls_on(last, @end_weekdays)
+    and every day in @blocked { not is_within(day, first, last) }
+}
+
+pub spec fn Rules.is_in_period(self, day: Date) -> Bool {
+  (if @period is :future { not precedes(day, @today) })
+    and (if @period is :past { not precedes(@today, day) })
+    and (if @earliest is some(earliest) { not precedes(day, earliest) })
+    and (if @latest is some(latest) { not precedes(latest, day) })
+}
+
+pub spec fn length(first: Date, last: Date) -> Int {
+  time.epoch_day(last) - time.epoch_day(first) + 1
+}
+
+pub spec fn precedes(a: Date, b: Date) -> Bool { time.epoch_day(a) < time.epoch_day(b) }
+
+pub spec fn is_within(day: Date, first: Date, last: Date) -> Bool {
+  not precedes(day, first) and not precedes(last, day)
+}
+
+pub spec fn falls_on(day: Date, weekdays: [Weekday]) -> Bool {
+  any weekday in weekdays { weekday.number == time.weekday_of(day) }
+}
