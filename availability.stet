@@ -1,7 +1,7 @@
 // Answers which days may start or end a range. An answer takes a few binary searches of the blocked
 // days, however long the range is.
 import time { Date, DayNumber }
-import ./rules { InvalidRules, Reason, Rules, Weekday, is_within, precedes }
+import ./rules { InvalidRules, Reason, Rules, Weekday, falls_on, is_within, precedes }
 
 // `blocked` has the rules' blocked days, in order.
 pub type Availability { pub readonly rules: Rules, blocked: List<DayNumber> }
@@ -21,9 +21,37 @@ pub fn Availability.new(take rules: Rules) -> Availability fails InvalidRules {
   Availability { rules, blocked }
 }
 
+// Returns why this day isn't offered as a first day, or none if it is.
+pub fn Availability.start_refusal(self, day: Date) -> Reason? {
+  claim (result is none) == @rules.has_end(day)
+  claim if result is some(reason) { @rules.explains_start(reason, day) }
+
+  if @first_day_refusal(day) is some(reason) { return reason }
+  if @soonest_end(day) is none { return :no_possible_end }
+  none
+}
+
+// Returns the last day of the shortest allowed range that starts on `first`.
+pub fn Availability.soonest_end(self, first: Date) -> Date? {
+  claim if result is some(soonest) { @rules.allows(first, soonest) }
+  claim every last: Date {
+    if @rules.allows(first, last) { result is some(soonest) and not precedes(last, soonest) }
+  }
+
+  // Only the minimum length and the weekday can be put right by ending later. So if the first day
+  // that meets those two is refused, every later one is as well.
+  shortest = try first.plus_days(@rules.min_days - 1)
+  last = try next_on(shortest, @rules.end_weekdays)
+  if @range_refusal(first, last) is none { last } else { none }
+}
+
 // Returns why this range isn't allowed, or none if it is. The first day's faults come first.
 pub fn Availability.range_refusal(self, first: Date, last: Date) -> Reason? {
   claim (result is none) == @rules.allows(first, last)
+  claim if result is some(reason) {
+    @rules.explains_end(reason, first, last)
+      or not @rules.has_end(first) and @rules.explains_start(reason, first)
+  }
 
   if @first_day_refusal(first) is some(reason) { return reason }
   if @day_refusal(last) is some(reason) { return reason }
@@ -63,6 +91,21 @@ fn Availability.first_blocked(self, first: Date, last: Date) -> Date? {
   from = first.day_number()
   next = try @blocked.get(@blocked.partition_point(number => number < from))
   if next <= last.day_number() { Date.from_day_number(next) } else { none }
+}
+
+// Returns the first day from `from` on that's one of these weekdays, unless the calendar ends
+// first.
+fn next_on(from: Date, weekdays: [Weekday]) -> Date? {
+  claim if result is some(next) { falls_on(next, weekdays) and not precedes(next, from) }
+  claim every day: Date {
+    if falls_on(day, weekdays) and not precedes(day, from) {
+      result is some(next) and not precedes(day, next)
+    }
+  }
+
+  from_weekday = from.weekday()
+  wait = try weekdays.map(weekday => (weekday.number - from_weekday).floor_mod(7)).min()
+  from.plus_days(wait)
 }
 
 fn is_on(day: Date, weekdays: [Weekday]) -> Bool {

@@ -59,3 +59,38 @@ test "each end has its own weekdays" {
   expect days.range_refusal(july(2), july(9)) == :not_a_start_weekday
   expect days.range_refusal(july(3), july(10)) == :not_an_end_weekday
 }
+
+test "a gap that's too short for any range offers no start" {
+  days = Availability(Rules { ..rental(), blocked: [july(10), july(14), july(17)], min_days: 3 })
+  expect days.start_refusal(july(11)) is none
+  expect days.start_refusal(july(each(8, 9, 12, 13, 15, 16))) == :no_possible_end
+  expect days.start_refusal(july(14)) == :blocked
+}
+
+test "a start isn't offered if its lengths all miss the end weekdays" {
+  days = Availability(Rules { ..rental(), min_days: 2, max_days: 3, end_weekdays: [:sunday] })
+  expect july(1).through(july(10)).filter(day => days.start_refusal(day) is none)
+    == [july(2), july(3), july(9), july(10)]
+}
+
+test "a start isn't offered if a blocked day comes before its end weekday" {
+  days = Availability(Rules { ..rental(), blocked: [july(10)], end_weekdays: [:saturday] })
+  expect days.soonest_end(july(2)) == july(3)
+  expect days.start_refusal(july(4)) == :no_possible_end
+  expect days.soonest_end(july(11)) == july(17)
+}
+
+test "a report can't start so late that it would end after today" {
+  days = Availability(Rules { today: july(20), period: :past, min_days: 7 })
+  expect days.soonest_end(july(14)) == july(20)
+  expect days.start_refusal(july(15)) == :no_possible_end
+}
+
+test "a range can't run off the end of the calendar" {
+  days = Availability(Rules { ..rental(), min_days: 2 })
+  expect days.start_refusal(date("9999-12-30")) is none
+  expect days.start_refusal(date("9999-12-31")) == :no_possible_end
+
+  endless = Availability(Rules { ..rental(), min_days: Int.max_value() })
+  expect endless.start_refusal(july(1)) == :no_possible_end
+}

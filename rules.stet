@@ -70,6 +70,7 @@ pub type Reason =
   | too_late
   | blocked
   | not_a_start_weekday
+  | no_possible_end
   | before_start
   | crosses_blocked(Date)
   | too_short(min_days: Int)
@@ -85,6 +86,7 @@ Reason is Shown {
       :too_late => "this day is too late"
       :blocked => "this day is blocked"
       :not_a_start_weekday => "a range can't start on this weekday"
+      :no_possible_end => "no allowed range starts on this day"
       :before_start => "this day is before the first day"
       :crosses_blocked(day) => "the range would include {day}, which is blocked"
       :too_short(days) => "a range has to be at least {days.with_noun("day", "days")} long"
@@ -105,6 +107,42 @@ pub spec fn Rules.allows(self, first: Date, last: Date) -> Bool {
     and falls_on(first, @start_weekdays)
     and falls_on(last, @end_weekdays)
     and every day in @blocked { not is_within(day, first, last) }
+}
+
+pub spec fn Rules.has_end(self, first: Date) -> Bool {
+  any last: Date { @allows(first, last) }
+}
+
+// Whether a reason for refusing `day` as a first day is a true one.
+pub spec fn Rules.explains_start(self, reason: Reason, day: Date) -> Bool {
+  match reason {
+    :not_a_start_weekday => not falls_on(day, @start_weekdays)
+    :no_possible_end => not @has_end(day)
+    else => @explains_day(reason, day)
+  }
+}
+
+// The same for `last`, as the end of a range from `first`.
+pub spec fn Rules.explains_end(self, reason: Reason, first: Date, last: Date) -> Bool {
+  match reason {
+    :before_start => precedes(last, first)
+    :crosses_blocked(day) => @blocked.has(day) and precedes(first, day) and precedes(day, last)
+    :too_short(least) => least == @min_days and length(first, last) < least
+    :too_long(most) => @max_days == some(most) and length(first, last) > most
+    :not_an_end_weekday => not falls_on(last, @end_weekdays)
+    else => @explains_day(reason, last)
+  }
+}
+
+pub spec fn Rules.explains_day(self, reason: Reason, day: Date) -> Bool {
+  match reason {
+    :in_the_past => @period is :future and precedes(day, @today)
+    :in_the_future => @period is :past and precedes(@today, day)
+    :too_early => @earliest is some(earliest) and precedes(day, earliest)
+    :too_late => @latest is some(latest) and precedes(latest, day)
+    :blocked => @blocked.has(day)
+    else => false
+  }
 }
 
 pub spec fn Rules.is_in_period(self, day: Date) -> Bool {
