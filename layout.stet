@@ -1,0 +1,57 @@
+// Arranges the dates of a month in weeks.
+import arrays
+import time { Date, YearMonth }
+import ./rules { Weekday }
+
+// The places before the 1st and after the month's last day are none.
+pub type Week = [Date?; 7]
+
+const column_numbers = [0, 1, 2, 3, 4, 5, 6]
+
+// Returns the weekday of each column, from left to right.
+pub fn headings(week_start: Weekday) -> [Weekday; 7] {
+  claim result[0] == week_start
+
+  arrays.map(column_numbers, column => Weekday.all[(Int(week_start) + column) % 7])
+}
+
+pub fn column_of(day: Date, week_start: Weekday) -> Int {
+  claim 0 <= result < 7 and headings(week_start)[result].number == time.weekday_of(day)
+
+  (day.weekday() - week_start.number).floor_mod(7)
+}
+
+pub fn weeks_of(month: YearMonth, week_start: Weekday) -> List<Week> {
+  claim 4 <= result.size <= 6
+
+  // Each date of the month is in its own place, and nothing else is anywhere.
+  claim every day: Date {
+    if day.year_month() == month {
+      row_of(day, week_start) < result.size
+        and result[row_of(day, week_start)][column_of(day, week_start)] == some(day)
+    }
+  }
+
+  claim every row, week in result {
+    every column, place in week {
+      if place is some(day) {
+        day.year_month() == month
+          and row == row_of(day, week_start)
+          and column == column_of(day, week_start)
+      }
+    }
+  }
+
+  blanks = column_of(month.first_day(), week_start)
+  rows = (blanks + time.days_in_month(month.year, month.month)).ceil_div(7)
+  List.filled_by(rows, row => {
+    arrays.map(column_numbers, column => {
+      Date.of(month.year, month.month, row * 7 + column - blanks + 1)
+    })
+  })
+}
+
+// How many weeks have begun since the 1st of the day's month.
+pub spec fn row_of(day: Date, week_start: Weekday) -> Int {
+  (day.day - column_of(day, week_start) + 5) / 7
+}
