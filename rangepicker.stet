@@ -3,10 +3,84 @@
 
 pub module
 
+import time { Date }
+import ./availability { Availability }
 import ./rules
+import ./selection
 
 pub type Rules = rules.Rules
 pub type Period = rules.Period
 pub type Weekday = rules.Weekday
 pub type InvalidRules = rules.InvalidRules
 pub type Reason = rules.Reason
+pub type DateRange = selection.DateRange
+pub type Selection = selection.Selection
+
+// What a click did.
+pub type Outcome = started(Date) | finished(DateRange) | refused(Reason)
+
+pub type Picker { availability: Availability, pub readonly selection: Selection }
+  claim @selection.is_allowed_by(@availability.rules)
+  // Nobody is ever left holding a range that runs backward or has a blocked day in it.
+  claim if @selection is :finished(range) {
+    range.first <= range.last
+      and every day in @availability.rules.blocked { day < range.first or range.last < day }
+  }
+
+pub fn Picker.new(take rules: Rules) -> Picker fails InvalidRules {
+  claim if succeeds { result.rules() == old rules and result.selection is :nothing }
+
+  Picker { availability: Availability(rules), selection: :nothing }
+}
+
+pub fn Picker.rules(self) -> read Rules { @availability.rules }
+
+// Returns the range once both of its ends have been chosen.
+pub fn Picker.range(self) -> DateRange? {
+  if @selection is :finished(range) { range } else { none }
+}
+
+// Returns why a click on this day would be refused, or none if the day is available.
+pub fn Picker.refusal(self, day: Date) -> Reason? {
+  claim if @selection is :started(first) {
+    (result is none) == @rules().allows(first, day)
+      and if result is some(reason) { @rules().explains_end(reason, first, day) }
+  } else {
+    (result is none) == @rules().has_end(day)
+      and if result is some(reason) { @rules().explains_start(reason, day) }
+  }
+
+  match @selection {
+    :started(first) => @availability.range_refusal(first, day)
+    :nothing | :finished(_) => @availability.start_refusal(day)
+  }
+}
+
+// Chooses the last day if there's a first one waiting for it, and otherwise starts a new range.
+pub fn Picker.click(edit self, day: Date) -> Outcome {
+  claim @rules() == (old self).rules()
+  claim if (old self).refusal(day) is some(reason) {
+    result == :refused(reason) and @selection == old @selection
+  } else if old @selection is :started(first) {
+    result == :finished(DateRange { first, last: day })
+      and @selection == :finished(DateRange { first, last: day })
+  } else {
+    result == :started(day) and @selection == :started(day)
+  }
+
+  if @refusal(day) is some(reason) { return :refused(reason) }
+  if @selection is :started(first) {
+    range = DateRange { first, last: day }
+    @selection = :finished(range)
+    return :finished(range)
+  }
+
+  @selection = :started(day)
+  :started(day)
+}
+
+pub fn Picker.clear(edit self) {
+  claim identical(self, Picker { ..old self, selection: :nothing })
+
+  @selection = :nothing
+}

@@ -1,0 +1,24 @@
+// How far someone has got in choosing a range.
+import time { Date }
+import ./rules { Rules }
+
+// Both ends are included.
+pub data DateRange { first: Date, last: Date }
+
+DateRange is Shown {
+  fn text(self) -> Text { "{@first} to {@last}" }
+}
+
+pub fn DateRange.days(self) -> Int { time.days_between(@first, @last) + 1 }
+
+pub fn DateRange.has(self, day: Date) -> Bool { @first <= day <= @last }
+
+pub type Selection = nothing | started(Date) | finished(DateRange)
+
+pub spec fn Selection.is_allowed_by(self, rules: Rules) -> Bool {
+  match self {
+    :nothing => true
+    :started(first) => rules.has_end(first)
+    :finished(range) => rules.allows(range.first, range.last)
+  }
+}
