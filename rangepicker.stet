@@ -3,10 +3,11 @@
 
 pub module
 
-import time { Date }
+import time { Date, YearMonth }
 import ./availability { Availability }
 import ./rules
 import ./selection
+import ./view { View }
 
 pub type Rules = rules.Rules
 pub type Period = rules.Period
@@ -15,11 +16,12 @@ pub type InvalidRules = rules.InvalidRules
 pub type Reason = rules.Reason
 pub type DateRange = selection.DateRange
 pub type Selection = selection.Selection
+pub type MonthCount = view.MonthCount
 
 // What a click did.
 pub type Outcome = started(Date) | finished(DateRange) | refused(Reason)
 
-pub type Picker { availability: Availability, pub readonly selection: Selection }
+pub type Picker { availability: Availability, pub readonly selection: Selection, view: View }
   claim @selection.is_allowed_by(@availability.rules)
   // Nobody is ever left holding a range that runs backward or has a blocked day in it.
   claim if @selection is :finished(range) {
@@ -27,13 +29,37 @@ pub type Picker { availability: Availability, pub readonly selection: Selection 
       and every day in @availability.rules.blocked { day < range.first or range.last < day }
   }
 
-pub fn Picker.new(take rules: Rules) -> Picker fails InvalidRules {
+pub fn Picker.new(take rules: Rules, months_shown: MonthCount = 1) -> Picker fails InvalidRules {
   claim if succeeds { result.rules() == old rules and result.selection is :nothing }
 
-  Picker { availability: Availability(rules), selection: :nothing }
+  view = View(opening_day(rules), months_shown, looks_back: rules.period is :past)
+  Picker { availability: Availability(rules), selection: :nothing, view }
+}
+
+// Today, or else the nearest day to it from `earliest` to `latest`.
+fn opening_day(rules: Rules) -> Date {
+  if rules.earliest is some(earliest) and rules.today < earliest { return earliest }
+  if rules.latest is some(latest) and latest < rules.today { return latest }
+  rules.today
 }
 
 pub fn Picker.rules(self) -> read Rules { @availability.rules }
+
+pub fn Picker.focus(self) -> Date { @view.focus }
+
+// Returns the months that are shown, in order.
+pub fn Picker.months(self) -> List<YearMonth> {
+  claim result.has(@focus().year_month())
+
+  @view.months()
+}
+
+// Moves the focus to a day, and brings its month into view.
+pub fn Picker.go_to(edit self, day: Date) {
+  claim @focus() == day and @selection == old @selection and @rules() == (old self).rules()
+
+  @view.move_to(day)
+}
 
 // Returns the range once both of its ends have been chosen.
 pub fn Picker.range(self) -> DateRange? {
@@ -57,8 +83,9 @@ pub fn Picker.refusal(self, day: Date) -> Reason? {
 }
 
 // Chooses the last day if there's a first one waiting for it, and otherwise starts a new range.
+// The day gets the focus even if it's refused.
 pub fn Picker.click(edit self, day: Date) -> Outcome {
-  claim @rules() == (old self).rules()
+  claim @focus() == day and @rules() == (old self).rules()
   claim if (old self).refusal(day) is some(reason) {
     result == :refused(reason) and @selection == old @selection
   } else if old @selection is :started(first) {
@@ -68,6 +95,7 @@ pub fn Picker.click(edit self, day: Date) -> Outcome {
     result == :started(day) and @selection == :started(day)
   }
 
+  @go_to(day)
   if @refusal(day) is some(reason) { return :refused(reason) }
   if @selection is :started(first) {
     range = DateRange { first, last: day }

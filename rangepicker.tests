@@ -1,4 +1,4 @@
-import ./helpers { july, rental }
+import ./helpers { date, july, rental }
 
 fn july_range(first: Int, last: Int) -> DateRange {
   DateRange { first: july(first), last: july(last) }
@@ -44,4 +44,26 @@ test "clearing makes the earlier days available again" {
   _ = picker.click(july(5))
   picker.clear()
   expect picker.selection == :nothing and picker.refusal(july(4)) is none
+}
+
+fn Picker.month_names(self) -> Text { @months().map(month => "{month}").join(" ") }
+
+test "a picker opens on today, facing the way that its period goes" {
+  ahead = Picker(rental(), months_shown: 2)
+  expect ahead.focus() == july(1) and ahead.month_names() == "2027-07 2027-08"
+
+  behind = Picker(Rules { today: july(1), period: :past }, months_shown: 2)
+  expect behind.focus() == july(1) and behind.month_names() == "2027-06 2027-07"
+}
+
+test "a picker opens on the nearest limit if today is outside its limits" {
+  expect Picker(Rules { ..rental(), earliest: date("2028-05-01") }).focus() == date("2028-05-01")
+  expect Picker(Rules { today: july(1), period: :past, latest: date("2026-12-31") }).focus()
+    == date("2026-12-31")
+}
+
+test "a click moves the focus, even to a day that's refused" {
+  var picker = Picker(rental())
+  expect picker.click(date("2027-06-30")) == :refused(:in_the_past)
+  expect picker.focus() == date("2027-06-30") and picker.month_names() == "2027-06"
 }

@@ -1,0 +1,53 @@
+// Which months are shown, and which of their days has the focus.
+import time { Date, YearMonth }
+
+// A Date is in the years 0 to 9999.
+const months_in_calendar = 120_000
+
+pub type MonthCount = Int where 1 <= it <= months_in_calendar
+
+// Counts the months since January of the year 0.
+pub type MonthNumber = Int where 0 <= it < months_in_calendar
+
+pub type View {
+  pub readonly focus: Date,
+  pub readonly first_month: MonthNumber,
+  pub readonly month_count: MonthCount,
+}
+  claim @first_month + @month_count <= months_in_calendar
+  claim @first_month <= month_number(@focus) < @first_month + @month_count
+
+// The other months come after the focused one, or before it if the view `looks_back`.
+pub fn View.new(focus: Date, month_count: MonthCount, looks_back: Bool) -> View {
+  claim result.focus == focus and result.month_count == month_count
+
+  first = month_number(focus) - if looks_back { month_count - 1 } else { 0 }
+  View { focus, first_month: within_calendar(first, month_count), month_count }
+}
+
+pub fn View.months(self) -> List<YearMonth> {
+  claim result.size == @month_count
+  claim result[month_number(@focus) - @first_month] == @focus.year_month()
+
+  List.filled_by(@month_count, at => month_at(@first_month + at))
+}
+
+// Scrolls no further than it takes to show the day.
+pub fn View.move_to(edit self, day: Date) {
+  claim @focus == day and @month_count == old @month_count
+
+  month = month_number(day)
+  first_month = @first_month.clamp(month - @month_count + 1, month)
+  self = View { ..self, focus: day, first_month }
+}
+
+pub fn month_number(day: Date) -> MonthNumber { day.year * 12 + day.month - 1 }
+
+fn month_at(number: MonthNumber) -> YearMonth {
+  YearMonth { year: number / 12, month: number % 12 + 1 }
+}
+
+// Slides a run of months back inside the calendar, if it sticks out at either end.
+fn within_calendar(first: Int, count: MonthCount) -> MonthNumber {
+  first.clamp(0, months_in_calendar - count)
+}
