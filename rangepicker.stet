@@ -3,8 +3,11 @@
 
 pub module
 
+import arrays
 import time { Date, YearMonth }
 import ./availability { Availability }
+import ./grid
+import ./layout
 import ./rules
 import ./selection
 import ./view { View }
@@ -17,11 +20,18 @@ pub type Reason = rules.Reason
 pub type DateRange = selection.DateRange
 pub type Selection = selection.Selection
 pub type MonthCount = view.MonthCount
+pub type Cell = grid.Cell
+pub type MonthGrid = grid.MonthGrid
 
 // What a click did.
 pub type Outcome = started(Date) | finished(DateRange) | refused(Reason)
 
-pub type Picker { availability: Availability, pub readonly selection: Selection, view: View }
+pub type Picker {
+  availability: Availability,
+  pub readonly selection: Selection,
+  view: View,
+  week_start: Weekday,
+}
   claim @selection.is_allowed_by(@availability.rules)
   // Nobody is ever left holding a range that runs backward or has a blocked day in it.
   claim if @selection is :finished(range) {
@@ -29,11 +39,15 @@ pub type Picker { availability: Availability, pub readonly selection: Selection,
       and every day in @availability.rules.blocked { day < range.first or range.last < day }
   }
 
-pub fn Picker.new(take rules: Rules, months_shown: MonthCount = 1) -> Picker fails InvalidRules {
+pub fn Picker.new(
+  take rules: Rules,
+  months_shown: MonthCount = 1,
+  week_start: Weekday = :monday,
+) -> Picker fails InvalidRules {
   claim if succeeds { result.rules() == old rules and result.selection is :nothing }
 
   view = View(opening_day(rules), months_shown, looks_back: rules.period is :past)
-  Picker { availability: Availability(rules), selection: :nothing, view }
+  Picker { availability: Availability(rules), selection: :nothing, view, week_start }
 }
 
 // Today, or else the nearest day to it from `earliest` to `latest`.
@@ -80,6 +94,41 @@ pub fn Picker.refusal(self, day: Date) -> Reason? {
     :started(first) => @availability.range_refusal(first, day)
     :nothing | :finished(_) => @availability.start_refusal(day)
   }
+}
+
+pub fn Picker.cell(self, day: Date) -> Cell {
+  claim result.date == day and result.reason == @refusal(day)
+
+  Cell {
+    date: day,
+    is_today: day == @rules().today,
+    is_focused: day == @focus(),
+    is_chosen: @selection.has(day),
+    reason: @refusal(day),
+  }
+}
+
+// Returns a grid for each month that's shown.
+pub fn Picker.grids(self) -> List<MonthGrid> {
+  claim result.size == @months().size
+  claim every at, month in @months() { result[at] == @grid(month) }
+
+  @months().map(month => @grid(month))
+}
+
+// Returns the grid of any month, whether or not it's shown.
+pub fn Picker.grid(self, month: YearMonth) -> MonthGrid {
+  claim result.month == month and result.headings[0] == @week_start
+  claim result.holds_every_date() and result.has_each_cell_in_place()
+  claim every week in result.weeks {
+    every place in week {
+      if place is some(cell) { cell == @cell(cell.date) }
+    }
+  }
+
+  weeks = layout.weeks_of(month, @week_start)
+    .map(week => arrays.map(week, place => place.map(day => @cell(day))))
+  MonthGrid { month, headings: layout.headings(@week_start), weeks }
 }
 
 // Chooses the last day if there's a first one waiting for it, and otherwise starts a new range.

@@ -67,3 +67,45 @@ test "a click moves the focus, even to a day that's refused" {
   expect picker.click(date("2027-06-30")) == :refused(:in_the_past)
   expect picker.focus() == date("2027-06-30") and picker.month_names() == "2027-06"
 }
+
+// Lists the day numbers of the shown cells that pass a test.
+fn Picker.days_where(self, matches: fn(Cell) -> Bool) -> List<Int> {
+  @grids()
+    .flat_map(shown => shown.weeks.flat_map(week => week.filter_map(place => place)))
+    .filter(matches)
+    .map(cell => Int(cell.date.day))
+}
+
+test "the cells show which starts, and then which ends, can complete a range" {
+  saturdays: List<Weekday> = [:saturday]
+  var picker = Picker(Rules {
+    ..rental(),
+    blocked: [july(21)],
+    min_days: 8,
+    start_weekdays: saturdays,
+    end_weekdays: saturdays,
+  })
+
+  expect picker.days_where(cell => cell.is_available()) == [3, 10, 24, 31]
+  expect picker.cell(july(17)).reason == :no_possible_end
+
+  _ = picker.click(july(3))
+  expect picker.days_where(cell => cell.is_available()) == [10, 17]
+  expect picker.cell(july(24)).reason == :crosses_blocked(july(21))
+}
+
+test "the cells mark today, the focus and the chosen days" {
+  var picker = Picker(rental())
+  expect picker.days_where(cell => cell.is_chosen) == []
+  _ = picker.click(july(5))
+  expect picker.days_where(cell => cell.is_chosen) == [5]
+  _ = picker.click(july(8))
+  expect picker.days_where(cell => cell.is_chosen) == [5, 6, 7, 8]
+  expect picker.days_where(cell => cell.is_focused) == [8]
+  expect picker.days_where(cell => cell.is_today) == [1]
+}
+
+test "a grid's weeks start on the weekday that was asked for" {
+  shown = Picker(rental(), week_start: :sunday).grids()[0]
+  expect shown.headings[4] == :thursday and shown.weeks[0][4]?.date == july(1)
+}

@@ -15,6 +15,14 @@ pub fn DateRange.has(self, day: Date) -> Bool { @first <= day <= @last }
 
 pub type Selection = nothing | started(Date) | finished(DateRange)
 
+pub fn Selection.has(self, day: Date) -> Bool {
+  match self {
+    :nothing => false
+    :started(first) => day == first
+    :finished(range) => range.has(day)
+  }
+}
+
 pub spec fn Selection.is_allowed_by(self, rules: Rules) -> Bool {
   match self {
     :nothing => true
