@@ -12,3 +12,10 @@
 4. A click does what the cell said that it would, and the reason that I'm given for an unavailable day is true.
 5. Each month shows every one of its dates exactly once, under the right weekday.
 6. I can always see the day that has the focus.
+
+## Other rules
+- A picker opens on today, or on `earliest` or `latest` if today is outside them. When several months are shown, the others come before that month for a `:past` period, and after it otherwise.
+- The focus can rest on an unavailable day, so that its reason can be read out. A refused click moves the focus too.
+- An arrow key scrolls only when the focus leaves the shown months. A page key turns them all.
+- Paging from the 31st to a shorter month lands on its last day, and the next page goes on from that day.
+- A key that would take the focus outside the years 0 to 9999 leaves it where it is.

@@ -23,6 +23,20 @@ pub type MonthCount = view.MonthCount
 pub type Cell = grid.Cell
 pub type MonthGrid = grid.MonthGrid
 
+pub type Key =
+  | left
+  | right
+  | up
+  | down
+  | home
+  | end
+  | page_up
+  | page_down
+  | shift_page_up
+  | shift_page_down
+  | enter
+  | escape
+
 // What a click did.
 pub type Outcome = started(Date) | finished(DateRange) | refused(Reason)
 
@@ -154,6 +168,32 @@ pub fn Picker.click(edit self, day: Date) -> Outcome {
 
   @selection = :started(day)
   :started(day)
+}
+
+// Enter clicks the focused day, and is the only key with an outcome. Escape gives up a range that's
+// been started, but keeps a finished one. The others move the focus.
+pub fn Picker.press(edit self, key: Key) -> Outcome? {
+  claim @rules() == (old self).rules()
+  claim (result is not none) == (key is :enter)
+  claim key is :enter | :escape or @selection == old @selection
+
+  column = layout.column_of(@focus(), @week_start)
+  match key {
+    :left => @view.step(-1)
+    :right => @view.step(1)
+    :up => @view.step(-7)
+    :down => @view.step(7)
+    :home => @view.step(-column)
+    :end => @view.step(6 - column)
+    :page_up => @view.turn(-1)
+    :page_down => @view.turn(1)
+    :shift_page_up => @view.turn(-12)
+    :shift_page_down => @view.turn(12)
+    :enter => return @click(@focus())
+    :escape => if @selection is :started(_) { @clear() }
+  }
+
+  none
 }
 
 pub fn Picker.clear(edit self) {

@@ -109,3 +109,60 @@ test "a grid's weeks start on the weekday that was asked for" {
   shown = Picker(rental(), week_start: :sunday).grids()[0]
   expect shown.headings[4] == :thursday and shown.weeks[0][4]?.date == july(1)
 }
+
+fn focus_after(from: Str, key: Key, week_start: Weekday) -> Text {
+  var picker = Picker(rental(), week_start: week_start)
+  picker.go_to(date(from))
+  _ = picker.press(key)
+  "{picker.focus()}"
+}
+
+test focus_after {
+  "2028-01-01", :left, :monday            => "2027-12-31"
+  "2028-02-28", :right, :monday           => "2028-02-29"
+  "2027-07-03", :up, :monday              => "2027-06-26"
+  "2027-07-28", :down, :monday            => "2027-08-04"
+  "2027-07-04", :home, :monday            => "2027-06-28"
+  "2027-07-04", :home, :sunday            => "2027-07-04"
+  "2027-07-04", :end, :monday             => "2027-07-04"
+  "2027-07-04", :end, :sunday             => "2027-07-10"
+  "2027-07-31", :page_up, :monday         => "2027-06-30"
+  "2027-12-15", :page_down, :monday       => "2028-01-15"
+  "2028-02-29", :shift_page_up, :monday   => "2027-02-28"
+  "2027-07-15", :shift_page_down, :monday => "2028-07-15"
+  "0000-01-01", :left, :monday            => "0000-01-01"
+  "0000-01-31", :page_up, :monday         => "0000-01-31"
+  "9999-12-28", :down, :monday            => "9999-12-28"
+  "9999-01-01", :shift_page_down, :monday => "9999-01-01"
+}
+
+test "a page key turns all the shown months" {
+  var picker = Picker(rental(), months_shown: 2)
+  _ = picker.press(:page_down)
+  expect picker.month_names() == "2027-08 2027-09"
+
+  picker.go_to(date("9999-12-01"))
+  picker.go_to(date("9999-11-01"))
+  _ = picker.press(:page_down)
+  expect picker.month_names() == "9999-11 9999-12" and picker.focus() == date("9999-12-01")
+}
+
+test "a range can be chosen by keys alone" {
+  var picker = Picker(Rules { ..rental(), min_days: 3 })
+  expect picker.press(:enter) == :started(july(1))
+  expect picker.press(:right) is none
+  expect picker.press(:enter) == :refused(:too_short(3))
+  _ = picker.press(:down)
+  expect picker.press(:enter) == :finished(july_range(1, 9))
+}
+
+test "Escape gives up a started range, and keeps a finished one" {
+  var picker = Picker(rental())
+  _ = picker.click(july(5))
+  _ = picker.press(:escape)
+  expect picker.selection == :nothing
+
+  for day in [5, 8] { _ = picker.click(july(day)) }
+  _ = picker.press(:escape)
+  expect picker.range() == july_range(5, 8)
+}

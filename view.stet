@@ -41,6 +41,17 @@ pub fn View.move_to(edit self, day: Date) {
   self = View { ..self, focus: day, first_month }
 }
 
+// Moves the focus by some days, unless that would leave the calendar.
+pub fn View.step(edit self, days: Int) {
+  if @focus.plus_days(days) is some(day) { @move_to(day) }
+}
+
+// Moves the focus and the shown months together, unless the focus would leave the calendar.
+pub fn View.turn(edit self, months: Int) {
+  focus = @focus.plus_months(months) else return
+  self = View { ..self, focus, first_month: within_calendar(@first_month + months, @month_count) }
+}
+
 pub fn month_number(day: Date) -> MonthNumber { day.year * 12 + day.month - 1 }
 
 fn month_at(number: MonthNumber) -> YearMonth {
