@@ -19,3 +19,4 @@
 - An arrow key scrolls only when the focus leaves the shown months. A page key turns them all.
 - Paging from the 31st to a shorter month lands on its last day, and the next page goes on from that day.
 - A key that would take the focus outside the years 0 to 9999 leaves it where it is.
+- The pointer and the keys share one focus, so a preview stays when the pointer leaves the calendar. Hovering never scrolls, and a hover on a day that isn't shown is ignored.

@@ -7,6 +7,8 @@ pub data Cell {
   date: Date,
   is_today: Bool,
   is_focused: Bool,
+  // The day is in the range that a click on the focused day would finish.
+  is_previewed: Bool,
   // The day is in the finished range, or is the first day of one that's been started.
   is_chosen: Bool,
   // Why a click on the day would be refused.

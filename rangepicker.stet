@@ -89,6 +89,30 @@ pub fn Picker.go_to(edit self, day: Date) {
   @view.move_to(day)
 }
 
+// Moves the focus to the day under the pointer. The pointer and the keys share the focus so that
+// Enter chooses what's previewed. An event that comes late, for a day that has since been paged
+// away, mustn't bring its month back, and is ignored.
+pub fn Picker.hover(edit self, day: Date) {
+  claim @focus() == if @view.shows(day) { day } else { (old self).focus() }
+  claim @view.first_month == old @view.first_month
+  claim @selection == old @selection and @rules() == (old self).rules()
+
+  if @view.shows(day) { @go_to(day) }
+}
+
+// Returns the range that a click on the focused day would finish.
+pub fn Picker.preview(self) -> DateRange? {
+  claim result
+    == if @selection is :started(first) and @rules().allows(first, @focus()) {
+      some(DateRange { first, last: @focus() })
+    } else {
+      none
+    }
+
+  :started(first) = @selection else return none
+  if @refusal(@focus()) is none { DateRange { first, last: @focus() } } else { none }
+}
+
 // Returns the range once both of its ends have been chosen.
 pub fn Picker.range(self) -> DateRange? {
   if @selection is :finished(range) { range } else { none }
@@ -117,6 +141,7 @@ pub fn Picker.cell(self, day: Date) -> Cell {
     date: day,
     is_today: day == @rules().today,
     is_focused: day == @focus(),
+    is_previewed: @preview() is some(range) and range.has(day),
     is_chosen: @selection.has(day),
     reason: @refusal(day),
   }

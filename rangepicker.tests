@@ -166,3 +166,32 @@ test "Escape gives up a started range, and keeps a finished one" {
   _ = picker.press(:escape)
   expect picker.range() == july_range(5, 8)
 }
+
+test "hovering previews a range only where a click would finish it" {
+  var picker = Picker(Rules { ..rental(), blocked: [july(10)], min_days: 2 })
+  picker.hover(july(8))
+  expect picker.focus() == july(8) and picker.preview() is none
+
+  _ = picker.click(july(5))
+  picker.hover(july(8))
+  expect picker.days_where(cell => cell.is_previewed) == [5, 6, 7, 8]
+  picker.hover(july(each(4, 5, 10, 11)))
+  expect picker.days_where(cell => cell.is_previewed) == []
+}
+
+test "the keys go on from the pointer, and Enter chooses what's previewed" {
+  var picker = Picker(rental())
+  _ = picker.click(july(5))
+  picker.hover(july(8))
+  _ = picker.press(:down)
+  expect picker.preview() == july_range(5, 15)
+  expect picker.press(:enter) == :finished(july_range(5, 15))
+  expect picker.preview() is none
+}
+
+test "a late hover doesn't bring back a month that was paged away" {
+  var picker = Picker(rental())
+  _ = picker.press(:page_down)
+  picker.hover(july(20))
+  expect picker.month_names() == "2027-08" and picker.focus() == date("2027-08-01")
+}

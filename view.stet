@@ -32,6 +32,10 @@ pub fn View.months(self) -> List<YearMonth> {
   List.filled_by(@month_count, at => month_at(@first_month + at))
 }
 
+pub fn View.shows(self, day: Date) -> Bool {
+  @first_month <= month_number(day) < @first_month + @month_count
+}
+
 // Scrolls no further than it takes to show the day.
 pub fn View.move_to(edit self, day: Date) {
   claim @focus == day and @month_count == old @month_count
