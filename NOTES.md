@@ -20,3 +20,4 @@
 - Paging from the 31st to a shorter month lands on its last day, and the next page goes on from that day.
 - A key that would take the focus outside the years 0 to 9999 leaves it where it is.
 - The pointer and the keys share one focus, so a preview stays when the pointer leaves the calendar. Hovering never scrolls, and a hover on a day that isn't shown is ignored.
+- New rules that rule out any part of the selection clear all of it, even if its first day could still start a range. They never move the focus.

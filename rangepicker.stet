@@ -58,6 +58,7 @@ pub fn Picker.new(
   months_shown: MonthCount = 1,
   week_start: Weekday = :monday,
 ) -> Picker fails InvalidRules {
+  claim fails == ((old rules).mistake() is not none)
   claim if succeeds { result.rules() == old rules and result.selection is :nothing }
 
   view = View(opening_day(rules), months_shown, looks_back: rules.period is :past)
@@ -111,6 +112,18 @@ pub fn Picker.preview(self) -> DateRange? {
 
   :started(first) = @selection else return none
   if @refusal(@focus()) is none { DateRange { first, last: @focus() } } else { none }
+}
+
+// Returns the first day that can finish a started range. With a long minimum, it may be some pages
+// away, and `go_to` can show it.
+pub fn Picker.soonest_end(self) -> Date? {
+  claim if @selection is :started(first) {
+    result is some(last) and @rules().allows(first, last)
+  } else {
+    result is none
+  }
+
+  if @selection is :started(first) { @availability.soonest_end(first) } else { none }
 }
 
 // Returns the range once both of its ends have been chosen.
@@ -219,6 +232,40 @@ pub fn Picker.press(edit self, key: Key) -> Outcome? {
   }
 
   none
+}
+
+// Chooses a whole range at once, such as one that was typed or saved, and focuses its first day.
+pub fn Picker.choose(edit self, range: DateRange) fails Reason {
+  claim succeeds == (old self).rules().allows(range.first, range.last)
+  claim @rules() == (old self).rules()
+  claim if succeeds { @selection == :finished(range) } else { identical(self, old self) }
+
+  if @availability.range_refusal(range.first, range.last) is some(reason) { fail reason }
+  @selection = :finished(range)
+  @go_to(range.first)
+}
+
+// Replaces the rules, as when midnight passes or someone else books a day. If they no longer allow
+// the selection, it's cleared, and the result says why.
+pub fn Picker.set_rules(edit self, take rules: Rules) -> Reason? fails InvalidRules {
+  claim fails == ((old rules).mistake() is not none)
+  claim if fails { identical(self, old self) }
+  claim if succeeds {
+    @rules() == old rules
+      and (result is none) == (old @selection).is_allowed_by(old rules)
+      and @selection == if result is none { old @selection } else { :nothing }
+  }
+
+  availability = Availability(rules)
+  reason = match @selection {
+    :nothing => none
+    :started(first) => availability.start_refusal(first)
+    :finished(range) => availability.range_refusal(range.first, range.last)
+  }
+
+  if reason is not none { @clear() }
+  @availability = availability
+  reason
 }
 
 pub fn Picker.clear(edit self) {

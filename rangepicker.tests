@@ -195,3 +195,46 @@ test "a late hover doesn't bring back a month that was paged away" {
   picker.hover(july(20))
   expect picker.month_names() == "2027-08" and picker.focus() == date("2027-08-01")
 }
+
+test "the soonest end can be found when it's months away" {
+  var picker = Picker(Rules { ..rental(), min_days: 90, end_weekdays: [:sunday] })
+  expect picker.soonest_end() is none
+  _ = picker.click(july(1))
+  expect picker.soonest_end() == date("2027-10-03")
+}
+
+test "a saved range is held to the same rules as a clicked one" {
+  var picker = Picker(Rules { ..rental(), blocked: [july(10)] })
+  picker.choose(july_range(5, 8))
+  expect picker.choose(july_range(8, 12)) fails :crosses_blocked(july(10))
+  expect picker.choose(july_range(8, 5)) fails :before_start
+  expect picker.range() == july_range(5, 8) and picker.focus() == july(5)
+}
+
+test "a finished range is dropped if someone else books a day in it" {
+  var picker = Picker(rental())
+  picker.choose(july_range(5, 8))
+  expect picker.set_rules(Rules { ..rental(), blocked: [july(9)] }) is none
+  expect picker.range() == july_range(5, 8)
+  expect picker.set_rules(Rules { ..rental(), blocked: [july(7)] }) == :crosses_blocked(july(7))
+  expect picker.selection == :nothing
+}
+
+test "a first day is dropped if it loses its last possible end, or midnight passes" {
+  var picker = Picker(Rules { ..rental(), min_days: 3 })
+  _ = picker.click(july(1))
+  (changed, reason) = each(
+    (Rules { ..picker.rules(), blocked: [july(3)] }, Reason.no_possible_end),
+    (Rules { ..picker.rules(), today: july(2) }, Reason.in_the_past),
+  )
+
+  expect picker.set_rules(changed) == reason
+  expect picker.selection == :nothing
+}
+
+test "invalid rules change nothing" {
+  var picker = Picker(rental())
+  picker.choose(july_range(5, 8))
+  expect picker.set_rules(Rules { ..rental(), min_days: 0 }) fails :min_days_below_one
+  expect picker.rules() == rental() and picker.range() == july_range(5, 8)
+}
