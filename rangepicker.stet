@@ -3,6 +3,8 @@
 
 pub module
 
+must not panic
+
 import arrays
 import time { Date, YearMonth }
 import ./availability { Availability }
