@@ -30,7 +30,8 @@ pub data Rules {
   end_weekdays: List<Weekday> = Weekday.all,
 }
 
-// Rules like these would make every day unavailable, which is never what their author meant.
+// A minimum below 1 suggests that nights were counted, and each of the others would silently make
+// every day unavailable.
 pub type InvalidRules =
   | min_days_below_one
   | max_days_below_min
