@@ -1,2 +1,75 @@
 # rangepicker
-A calendar for choosing a first and last day, which shows ahead of each click which dates can still complete an allowed range.
+A calendar for choosing a first and last day, which shows ahead of each click which dates can still complete an allowed range. You give it rules and events, and it gives you month grids to draw. It reads no clock and draws nothing itself.
+
+Add it to your program with `stet add PATH/TO/THIS/FOLDER local/rangepicker`.
+
+```stet
+import time { Date }
+import local/rangepicker { Picker, Rules }
+
+fn july(day: Int) -> Date { Date.of(2027, 7, day) else panic("July has that day") }
+
+fn main() {
+  rules = Rules { today: july(1), period: :future, blocked: [july(10)], min_days: 3 }
+  var picker = Picker(rules)
+  Console.print("{picker.click(july(8))}")  // refused(no allowed range starts on this day)
+
+  _ = picker.click(july(5))
+  picker.hover(july(8))
+  for week in picker.grids()[0].weeks {
+    for place in week {
+      if place is some(cell) and cell.is_previewed { Console.print("{cell.date}") }  // 5th to 8th
+    }
+  }
+
+  _ = picker.press(:enter)
+  if picker.range() is some(range) { Console.print("{range}") }  // 2027-07-05 to 2027-07-08
+}
+```
+
+demo/main.stet is a small program that draws the grids as text. Its arguments are clicks, hovers and keys:
+
+    stet build demo/main.stet -o tmp/demo
+    tmp/demo 2027-07-09 hover:2027-07-16
+    tmp/demo right enter down enter page_down
+
+## Rules
+| Field | Meaning | Default |
+|-|-|-|
+| `today` | Today's date, where your user is | |
+| `period` | `:future` for a rental, `:past` for a report, or `:any_time`. Each includes today | |
+| `earliest`, `latest` | The first and last days that a range may include | none |
+| `blocked` | Days that no range may include, even as its last, in any order | none |
+| `min_days`, `max_days` | Limits on the length. **Both ends count,** so three nights are four days | 1, none |
+| `start_weekdays`, `end_weekdays` | The weekdays on which a range may start and end | all |
+
+`Picker(rules, months_shown: 1, week_start: :monday)` fails with `InvalidRules` if `min_days` is below 1, a pair of limits is the wrong way round, or a list of weekdays is empty.
+
+## Events
+| Call | What it does |
+|-|-|
+| `click(day)` | Chooses the first day, and then the last. Another click starts a new range. It returns `:started(day)`, `:finished(range)` or `:refused(reason)` |
+| `hover(day)` | Moves the focus. Once there's a first day, the range up to the focus is previewed if it's allowed |
+| `press(key)` | `:left` and `:right` move a day, `:up` and `:down` a week, and `:home` and `:end` to the ends of the week. `:page_up` and `:page_down` turn a month, and `:shift_page_up` and `:shift_page_down` a year. `:enter` clicks the focused day, and `:escape` gives up a started range |
+| `go_to(day)` | Focuses a day and shows its month |
+| `clear()` | Forgets the selection. Give it a button, since it's how someone without a keyboard takes back a first day |
+| `choose(range)` | Sets a typed or saved range, or fails with the reason that it isn't allowed |
+| `set_rules(rules)` | Takes new rules, as after midnight or someone else's booking. If they rule out the selection, it clears it and returns the reason |
+
+## What to draw
+`grids()` returns a `MonthGrid` for each shown month, with its `month`, the weekday `headings` and four to six `weeks` of seven places. A place is none outside the month, and otherwise a `Cell` with `date`, `is_today`, `is_focused`, `is_previewed`, `is_chosen`, `is_available()` and, when it's unavailable, a `reason`.
+
+Available means that the next click on it would be accepted. So a chosen day can be unavailable, as the first day is when one day is too short. A `Reason` prints as English, or you can match its cases, which are in rules.stet, to word it yourself.
+
+You can also read `selection`, `range()`, `preview()`, `focus()`, `months()`, `cell(day)` and `refusal(day)`. If the minimum is long, `soonest_end()` says where the available last days begin.
+
+## What's proved
+These hold for any rules that the picker accepts, and for every date in the years 0 to 9999. `Rules.allows` in rules.stet defines an allowed range.
+- A day is available as a start exactly when some allowed end exists for it, and as an end exactly when it finishes an allowed range.
+- A finished range never includes a blocked day and keeps to all the current rules, and a first day always has an allowed end, after any events and changes of rules.
+- A click is accepted exactly when its cell is available, and a refused one leaves the selection alone. The reason on an unavailable cell is true.
+- Each month's grid holds every one of its dates exactly once, under the right weekday.
+- The focused day's month is always shown.
+- No call panics, given arguments that fit their types.
+
+Only tested: where each key moves the focus, which other months are shown, the order of the headings, the cells' today, focused, previewed and chosen marks, which reason is given when several apply, and which rules are refused as invalid. The marks are compared with a model that tries every range, and a script checks all 120,000 months with 900,000 blocked days, in about a second.
