@@ -1,18 +1,22 @@
 // Arranges the dates of a month in weeks.
-import arrays
 import time { Date, YearMonth }
 import ./rules { Weekday }
 
 // The places before the 1st and after the month's last day are none.
 pub type Week = [Date?; 7]
 
-const column_numbers = [0, 1, 2, 3, 4, 5, 6]
+pub type Column = Int where 0 <= it < 7
+
+// Makes a row of the grid, from what goes in each column.
+pub fn across<T>(at: fn(Column) -> T) -> [T; 7] {
+  [at(0), at(1), at(2), at(3), at(4), at(5), at(6)]
+}
 
 // Returns the weekday of each column, from left to right.
 pub fn headings(week_start: Weekday) -> [Weekday; 7] {
   claim result[0] == week_start
 
-  arrays.map(column_numbers, column => Weekday.all[(Int(week_start) + column) % 7])
+  across(column => Weekday.all[(Int(week_start) + column) % 7])
 }
 
 pub fn column_of(day: Date, week_start: Weekday) -> Int {
@@ -43,11 +47,17 @@ pub fn weeks_of(month: YearMonth, week_start: Weekday) -> List<Week> {
   }
 
   blanks = column_of(month.first_day(), week_start)
+
+  // A date's place is its number, counted on from the blanks.
+  prove every day: Date {
+    if day.year_month() == month {
+      row_of(day, week_start) * 7 + column_of(day, week_start) == blanks + day.day - 1
+    }
+  }
+
   rows = (blanks + time.days_in_month(month.year, month.month)).ceil_div(7)
   List.filled_by(rows, row => {
-    arrays.map(column_numbers, column => {
-      Date.of(month.year, month.month, row * 7 + column - blanks + 1)
-    })
+    across(column => Date.of(month.year, month.month, row * 7 + column - blanks + 1))
   })
 }
 

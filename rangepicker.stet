@@ -5,7 +5,6 @@ pub module
 
 must not panic
 
-import arrays
 import time { Date, YearMonth }
 import ./availability { Availability }
 import ./grid
@@ -181,7 +180,7 @@ pub fn Picker.grid(self, month: YearMonth) -> MonthGrid {
   }
 
   weeks = layout.weeks_of(month, @week_start)
-    .map(week => arrays.map(week, place => place.map(day => @cell(day))))
+    .map(week => layout.across(column => week[column].map(day => @cell(day))))
   MonthGrid { month, headings: layout.headings(@week_start), weeks }
 }
 
