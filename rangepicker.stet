@@ -9,7 +9,7 @@ import time { Date, YearMonth }
 import ./availability { Availability }
 import ./grid
 import ./layout
-import ./rules
+import ./rules { is_within }
 import ./selection
 import ./view { View }
 
@@ -129,6 +129,12 @@ pub fn Picker.soonest_end(self) -> Date? {
 
 // Returns the range once both of its ends have been chosen.
 pub fn Picker.range(self) -> DateRange? {
+  claim if result is some(range) {
+    @selection == :finished(range)
+  } else {
+    @selection is not :finished(_)
+  }
+
   if @selection is :finished(range) { range } else { none }
 }
 
@@ -150,6 +156,19 @@ pub fn Picker.refusal(self, day: Date) -> Reason? {
 
 pub fn Picker.cell(self, day: Date) -> Cell {
   claim result.date == day and result.reason == @refusal(day)
+  claim result.is_available() == (@refusal(day) is none)
+  claim result.is_today == (day == @rules().today)
+  claim result.is_focused == (day == @focus())
+  claim result.is_chosen == @selection.has(day)
+  claim result.is_previewed
+    == (@selection is :started(first)
+      and @rules().allows(first, @focus())
+      and is_within(day, first, @focus()))
+
+  // A blocked day never looks as if it could be had.
+  claim if @rules().blocked.has(day) {
+    not result.is_available() and not result.is_previewed and not result.is_chosen
+  }
 
   Cell {
     date: day,

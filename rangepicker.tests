@@ -68,12 +68,18 @@ test "a click moves the focus, even to a day that's refused" {
   expect picker.focus() == date("2027-06-30") and picker.month_names() == "2027-06"
 }
 
+fn Picker.shown_cells(self) -> List<Cell> {
+  @grids().flat_map(shown => shown.weeks.flat_map(week => week.filter_map(place => place)))
+}
+
 // Lists the day numbers of the shown cells that pass a test.
 fn Picker.days_where(self, matches: fn(Cell) -> Bool) -> List<Int> {
-  @grids()
-    .flat_map(shown => shown.weeks.flat_map(week => week.filter_map(place => place)))
-    .filter(matches)
-    .map(cell => Int(cell.date.day))
+  @shown_cells().filter(matches).map(cell => Int(cell.date.day))
+}
+
+// The same with whole dates, for when several months are shown.
+fn Picker.dates_where(self, matches: fn(Cell) -> Bool) -> Text {
+  @shown_cells().filter(matches).map(cell => "{cell.date}").join(" ")
 }
 
 test "the cells show which starts, and then which ends, can complete a range" {
@@ -103,6 +109,33 @@ test "the cells mark today, the focus and the chosen days" {
   expect picker.days_where(cell => cell.is_chosen) == [5, 6, 7, 8]
   expect picker.days_where(cell => cell.is_focused) == [8]
   expect picker.days_where(cell => cell.is_today) == [1]
+}
+
+test "a range is marked across the end of a month or a year" {
+  (first, last, days) = each(
+    ("2027-07-30", "2027-08-03", "2027-07-30 2027-07-31 2027-08-01 2027-08-02 2027-08-03"),
+    ("2027-12-30", "2028-01-03", "2027-12-30 2027-12-31 2028-01-01 2028-01-02 2028-01-03"),
+    ("2028-02-27", "2028-03-02", "2028-02-27 2028-02-28 2028-02-29 2028-03-01 2028-03-02"),
+  )
+
+  var picker = Picker(rental(), months_shown: 14)
+  _ = picker.click(date(first))
+  picker.hover(date(last))
+  expect picker.dates_where(cell => cell.is_previewed) == days
+
+  _ = picker.click(date(last))
+  expect picker.dates_where(cell => cell.is_chosen) == days
+  expect picker.range()?.days() == 5
+}
+
+test "a day's mark isn't repeated in another month or year" {
+  var picker = Picker(rental(), months_shown: 14)
+  _ = picker.click(july(5))
+  picker.hover(july(6))
+  expect picker.dates_where(cell => cell.is_today) == "2027-07-01"
+  expect picker.dates_where(cell => cell.is_chosen) == "2027-07-05"
+  expect picker.dates_where(cell => cell.is_focused) == "2027-07-06"
+  expect picker.dates_where(cell => cell.is_previewed) == "2027-07-05 2027-07-06"
 }
 
 test "a grid's weeks start on the weekday that was asked for" {

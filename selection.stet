@@ -1,6 +1,6 @@
 // How far someone has got in choosing a range.
 import time { Date }
-import ./rules { Rules }
+import ./rules { Rules, is_within, length }
 
 // Both ends are included.
 pub data DateRange { first: Date, last: Date }
@@ -9,13 +9,27 @@ DateRange is Shown {
   fn text(self) -> Text { "{@first} to {@last}" }
 }
 
-pub fn DateRange.days(self) -> Int { time.days_between(@first, @last) + 1 }
+pub fn DateRange.days(self) -> Int {
+  claim result == length(@first, @last)
 
-pub fn DateRange.has(self, day: Date) -> Bool { @first <= day <= @last }
+  time.days_between(@first, @last) + 1
+}
+
+pub fn DateRange.has(self, day: Date) -> Bool {
+  claim result == is_within(day, @first, @last)
+
+  @first <= day <= @last
+}
 
 pub type Selection = nothing | started(Date) | finished(DateRange)
 
 pub fn Selection.has(self, day: Date) -> Bool {
+  claim result == match self {
+    :nothing => false
+    :started(first) => is_within(day, first, first)
+    :finished(range) => is_within(day, range.first, range.last)
+  }
+
   match self {
     :nothing => false
     :started(first) => day == first
