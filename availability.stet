@@ -48,10 +48,7 @@ pub fn Availability.soonest_end(self, first: Date) -> Date? {
 // Returns why this range isn't allowed, or none if it is. The first day's faults come first.
 pub fn Availability.range_refusal(self, first: Date, last: Date) -> Reason? {
   claim (result is none) == @rules.allows(first, last)
-  claim if result is some(reason) {
-    @rules.explains_end(reason, first, last)
-      or not @rules.has_end(first) and @rules.explains_start(reason, first)
-  }
+  claim if result is some(reason) { @rules.explains_range(reason, first, last) }
 
   if @first_day_refusal(first) is some(reason) { return reason }
   if @day_refusal(last) is some(reason) { return reason }

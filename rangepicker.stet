@@ -258,6 +258,7 @@ pub fn Picker.press(edit self, key: Key) -> Outcome? {
 pub fn Picker.choose(edit self, range: DateRange) fails Reason {
   claim succeeds == (old self).rules().allows(range.first, range.last)
   claim @rules() == (old self).rules()
+  claim if fails Reason(reason) { @rules().explains_range(reason, range.first, range.last) }
   claim if succeeds { @selection == :finished(range) } else { identical(self, old self) }
 
   if @availability.range_refusal(range.first, range.last) is some(reason) { fail reason }
@@ -274,6 +275,10 @@ pub fn Picker.set_rules(edit self, take rules: Rules) -> Reason? fails InvalidRu
     @rules() == old rules
       and (result is none) == (old @selection).is_allowed_by(old rules)
       and @selection == if result is none { old @selection } else { :nothing }
+  }
+
+  claim if succeeds and result is some(reason) {
+    (old @selection).is_ruled_out_for(reason, old rules)
   }
 
   availability = Availability(rules)

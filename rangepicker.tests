@@ -244,6 +244,33 @@ test "a saved range is held to the same rules as a clicked one" {
   expect picker.range() == july_range(5, 8) and picker.focus() == july(5)
 }
 
+fn Picker.choose_refusal(edit self, range: DateRange) -> Reason? {
+  @choose(range) catch reason { return reason }
+  none
+}
+
+test "a saved range and a dropped one are told which rule they break" {
+  // July 5 to 8 is Monday to Thursday.
+  (changed, reason) = each(
+    (Rules { ..rental(), today: july(6) }, Reason.in_the_past),
+    (Rules { today: july(7), period: :past }, Reason.in_the_future),
+    (Rules { ..rental(), earliest: july(6) }, Reason.too_early),
+    (Rules { ..rental(), latest: july(7) }, Reason.too_late),
+    (Rules { ..rental(), blocked: [july(5)] }, Reason.blocked),
+    (Rules { ..rental(), blocked: [july(8)] }, Reason.blocked),
+    (Rules { ..rental(), start_weekdays: [:thursday] }, Reason.not_a_start_weekday),
+    (Rules { ..rental(), blocked: [july(6)] }, Reason.crosses_blocked(july(6))),
+    (Rules { ..rental(), min_days: 5 }, Reason.too_short(5)),
+    (Rules { ..rental(), max_days: 3 }, Reason.too_long(3)),
+    (Rules { ..rental(), end_weekdays: [:monday] }, Reason.not_an_end_weekday),
+  )
+
+  var picker = Picker(rental())
+  picker.choose(july_range(5, 8))
+  expect picker.set_rules(changed) == reason
+  expect picker.choose_refusal(july_range(5, 8)) == reason
+}
+
 test "a finished range is dropped if someone else books a day in it" {
   var picker = Picker(rental())
   picker.choose(july_range(5, 8))

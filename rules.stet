@@ -135,6 +135,11 @@ pub spec fn Rules.explains_end(self, reason: Reason, first: Date, last: Date) ->
   }
 }
 
+// The same for a whole range, which may be refused for its first day or for its last.
+pub spec fn Rules.explains_range(self, reason: Reason, first: Date, last: Date) -> Bool {
+  @explains_end(reason, first, last) or not @has_end(first) and @explains_start(reason, first)
+}
+
 pub spec fn Rules.explains_day(self, reason: Reason, day: Date) -> Bool {
   match reason {
     :in_the_past => @period is :future and precedes(day, @today)

@@ -1,6 +1,6 @@
 // How far someone has got in choosing a range.
 import time { Date }
-import ./rules { Rules, is_within, length }
+import ./rules { Reason, Rules, is_within, length }
 
 // Both ends are included.
 pub data DateRange { first: Date, last: Date }
@@ -42,5 +42,14 @@ pub spec fn Selection.is_allowed_by(self, rules: Rules) -> Bool {
     :nothing => true
     :started(first) => rules.has_end(first)
     :finished(range) => rules.allows(range.first, range.last)
+  }
+}
+
+// Whether a reason for dropping the selection under these rules is a true one.
+pub spec fn Selection.is_ruled_out_for(self, reason: Reason, rules: Rules) -> Bool {
+  match self {
+    :nothing => false
+    :started(first) => rules.explains_start(reason, first)
+    :finished(range) => rules.explains_range(reason, range.first, range.last)
   }
 }
