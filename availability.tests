@@ -94,11 +94,3 @@ test "a range can't run off the end of the calendar" {
   endless = Availability(Rules { ..rental(), min_days: Int.max_value() })
   expect endless.start_refusal(july(1)) == :no_possible_end
 }
-
-test "a refusal can be shown as it is" {
-  expect "{Reason.crosses_blocked(july(10))}"
-    == "the range would include 2027-07-10, which is blocked"
-  expect "{Reason.too_short(3)}" == "a range has to be at least 3 days long"
-  expect "{Reason.too_long(1)}" == "a range can be at most 1 day long"
-  expect "{InvalidRules.max_days_below_min}" == "max_days is less than min_days"
-}

@@ -1,0 +1,31 @@
+import ./helpers { july }
+
+// The proofs stop at a reason's case, so only these tables say that its words are true. A new case
+// needs a row.
+fn reason_in_words(reason: Reason) -> Text { "{reason}" }
+
+test reason_in_words {
+  :in_the_past               => "this day is in the past"
+  :in_the_future             => "this day is in the future"
+  :too_early                 => "this day is too early"
+  :too_late                  => "this day is too late"
+  :blocked                   => "this day is blocked"
+  :not_a_start_weekday       => "a range can't start on this weekday"
+  :no_possible_end           => "no allowed range starts on this day"
+  :before_start              => "this day is before the first day"
+  :crosses_blocked(july(10)) => "the range would include 2027-07-10, which is blocked"
+  :too_short(3)              => "a range has to be at least 3 days long"
+  :too_long(1)               => "a range can be at most 1 day long"
+  :too_long(14)              => "a range can be at most 14 days long"
+  :not_an_end_weekday        => "a range can't end on this weekday"
+}
+
+fn mistake_in_words(mistake: InvalidRules) -> Text { "{mistake}" }
+
+test mistake_in_words {
+  :min_days_below_one     => "min_days is less than 1"
+  :max_days_below_min     => "max_days is less than min_days"
+  :latest_before_earliest => "latest is before earliest"
+  :no_start_weekdays      => "start_weekdays is empty"
+  :no_end_weekdays        => "end_weekdays is empty"
+}
