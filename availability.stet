@@ -25,6 +25,7 @@ pub fn Availability.new(take rules: Rules) -> Availability fails InvalidRules {
 pub fn Availability.start_refusal(self, day: Date) -> Reason? {
   claim (result is none) == @rules.has_end(day)
   claim if result is some(reason) { @rules.explains_start(reason, day) }
+  claim if result is some(reason) { @rules.leads_at_start(reason, day) }
 
   if @first_day_refusal(day) is some(reason) { return reason }
   if @soonest_end(day) is none { return :no_possible_end }
@@ -49,6 +50,7 @@ pub fn Availability.soonest_end(self, first: Date) -> Date? {
 pub fn Availability.range_refusal(self, first: Date, last: Date) -> Reason? {
   claim (result is none) == @rules.allows(first, last)
   claim if result is some(reason) { @rules.explains_range(reason, first, last) }
+  claim if result is some(reason) { @rules.leads_for_range(reason, first, last) }
 
   if @first_day_refusal(first) is some(reason) { return reason }
   if @day_refusal(last) is some(reason) { return reason }

@@ -1,4 +1,5 @@
 import ./helpers { date, july, rental }
+import ./rules { Period }
 
 test "rules that contradict themselves are refused" {
   expect Availability(Rules {
@@ -93,4 +94,60 @@ test "a range can't run off the end of the calendar" {
 
   endless = Availability(Rules { ..rental(), min_days: Int.max_value() })
   expect endless.start_refusal(july(1)) == :no_possible_end
+}
+
+// In each of these, a day breaks every rule that it can, and the rules are lifted one at a time.
+test "a first day's reasons come in order" {
+  (today, period, limits, by_today, by_limit) = each(
+    (july(11), Period.future, (july(11), july(31)), Reason.in_the_past, Reason.too_early),
+    (july(11), Period.future, (july(1), july(9)), Reason.in_the_past, Reason.too_late),
+    (july(9), Period.past, (july(11), july(31)), Reason.in_the_future, Reason.too_early),
+    (july(9), Period.past, (july(1), july(9)), Reason.in_the_future, Reason.too_late),
+  )
+
+  var rules = Rules {
+    today,
+    period,
+    earliest: limits.0,
+    latest: limits.1,
+    blocked: [july(10), july(11)],
+    min_days: 2,
+    start_weekdays: [:monday],
+  }
+
+  expect Availability(rules).start_refusal(july(10)) == by_today
+  rules.period = :any_time
+  expect Availability(rules).start_refusal(july(10)) == by_limit
+  rules = Rules { ..rules, earliest: none, latest: none }
+  expect Availability(rules).start_refusal(july(10)) == :blocked
+  rules.blocked = [july(11)]
+  expect Availability(rules).start_refusal(july(10)) == :not_a_start_weekday
+  rules.start_weekdays = [:saturday]
+  expect Availability(rules).start_refusal(july(10)) == :no_possible_end
+}
+
+test "a last day's reasons come in order" {
+  (min_days, max_days, by_length) = each((9, 9, Reason.too_short(9)), (3, 3, Reason.too_long(3)))
+  var rules = Rules {
+    ..rental(),
+    blocked: [july(10), july(8), july(7), july(2)],
+    min_days,
+    max_days,
+    end_weekdays: [:monday],
+  }
+
+  expect Availability(rules).range_refusal(july(5), july(2)) == :blocked
+  expect Availability(rules).range_refusal(july(5), july(3)) == :before_start
+  expect Availability(rules).range_refusal(july(5), july(10)) == :blocked
+  rules.blocked = [july(8), july(7)]
+  expect Availability(rules).range_refusal(july(5), july(10)) == :crosses_blocked(july(7))
+  rules.blocked = []
+  expect Availability(rules).range_refusal(july(5), july(10)) == by_length
+  rules = Rules { ..rules, min_days: 1, max_days: none }
+  expect Availability(rules).range_refusal(july(5), july(10)) == :not_an_end_weekday
+}
+
+test "a range is refused for its first day before its last" {
+  days = Availability(Rules { ..rental(), latest: july(20), start_weekdays: [:saturday] })
+  expect days.range_refusal(july(5), july(21)) == :not_a_start_weekday
 }

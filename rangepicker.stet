@@ -148,6 +148,14 @@ pub fn Picker.refusal(self, day: Date) -> Reason? {
       and if result is some(reason) { @rules().explains_start(reason, day) }
   }
 
+  claim if result is some(reason) {
+    if @selection is :started(first) {
+      @rules().leads_at_end(reason, first, day)
+    } else {
+      @rules().leads_at_start(reason, day)
+    }
+  }
+
   match @selection {
     :started(first) => @availability.range_refusal(first, day)
     :nothing | :finished(_) => @availability.start_refusal(day)
@@ -259,6 +267,7 @@ pub fn Picker.choose(edit self, range: DateRange) fails Reason {
   claim succeeds == (old self).rules().allows(range.first, range.last)
   claim @rules() == (old self).rules()
   claim if fails Reason(reason) { @rules().explains_range(reason, range.first, range.last) }
+  claim if fails Reason(reason) { @rules().leads_for_range(reason, range.first, range.last) }
   claim if succeeds { @selection == :finished(range) } else { identical(self, old self) }
 
   if @availability.range_refusal(range.first, range.last) is some(reason) { fail reason }

@@ -63,7 +63,8 @@ internal fn Rules.mistake(self) -> InvalidRules? {
   none
 }
 
-// Why a day is unavailable. If several reasons apply, the first one here is given.
+// Why a day is unavailable. If several reasons apply, the first one here is given. A whole range is
+// refused for a fault of its first day itself, if there is one, and otherwise as its last day is.
 pub type Reason =
   | in_the_past
   | in_the_future
@@ -148,6 +149,55 @@ pub spec fn Rules.explains_day(self, reason: Reason, day: Date) -> Bool {
     :too_late => @latest is some(latest) and precedes(latest, day)
     :blocked => @blocked.has(day)
     else => false
+  }
+}
+
+// Whether no true reason for refusing `day` as a first day is listed before this one.
+pub spec fn Rules.leads_at_start(self, reason: Reason, day: Date) -> Bool {
+  every other: Reason {
+    if @explains_start(other, day) { not other.is_listed_before(reason) }
+  }
+}
+
+// The same for `last`, as the end of a range from `first`.
+pub spec fn Rules.leads_at_end(self, reason: Reason, first: Date, last: Date) -> Bool {
+  every other: Reason {
+    if @explains_end(other, first, last) { not other.is_listed_before(reason) }
+  }
+}
+
+// The same for a whole range, where a fault of the first day itself comes before any of the last.
+pub spec fn Rules.leads_for_range(self, reason: Reason, first: Date, last: Date) -> Bool {
+  if @is_in_period(first) and not @blocked.has(first) and falls_on(first, @start_weekdays) {
+    @explains_end(reason, first, last) and @leads_at_end(reason, first, last)
+  } else {
+    @explains_start(reason, first) and @leads_at_start(reason, first)
+  }
+}
+
+// Of two blocked days that a range crosses, the earlier one is named.
+pub spec fn Reason.is_listed_before(self, other: Reason) -> Bool {
+  if self is :crosses_blocked(day) and other is :crosses_blocked(other_day) {
+    precedes(day, other_day)
+  } else {
+    @position() < other.position()
+  }
+}
+
+pub spec fn Reason.position(self) -> Int {
+  match self {
+    :in_the_past => 1
+    :in_the_future => 2
+    :too_early => 3
+    :too_late => 4
+    :blocked => 5
+    :not_a_start_weekday => 6
+    :no_possible_end => 7
+    :before_start => 8
+    :crosses_blocked(_) => 9
+    :too_short(_) => 10
+    :too_long(_) => 11
+    :not_an_end_weekday => 12
   }
 }
 

@@ -45,11 +45,12 @@ pub spec fn Selection.is_allowed_by(self, rules: Rules) -> Bool {
   }
 }
 
-// Whether a reason for dropping the selection under these rules is a true one.
+// Whether a reason for dropping the selection under these rules is true, and the first that is.
 pub spec fn Selection.is_ruled_out_for(self, reason: Reason, rules: Rules) -> Bool {
   match self {
     :nothing => false
-    :started(first) => rules.explains_start(reason, first)
+    :started(first) => rules.explains_start(reason, first) and rules.leads_at_start(reason, first)
     :finished(range) => rules.explains_range(reason, range.first, range.last)
+      and rules.leads_for_range(reason, range.first, range.last)
   }
 }
