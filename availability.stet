@@ -13,7 +13,8 @@ pub type Availability { pub readonly rules: Rules, blocked: List<DayNumber> }
   }
 
 pub fn Availability.new(take rules: Rules) -> Availability fails InvalidRules {
-  claim fails == ((old rules).mistake() is not none)
+  claim succeeds == (old rules).is_valid()
+  claim if fails InvalidRules(mistake) { (old rules).has_mistake(mistake) }
   claim if succeeds { result.rules == old rules }
 
   if rules.mistake() is some(mistake) { fail mistake }

@@ -18,6 +18,11 @@ test "rules that contradict themselves are refused" {
   expect Availability(Rules { ..rental(), end_weekdays: [] }) fails :no_end_weekdays
 }
 
+test "limits may meet, and leave just one range" {
+  days = Availability(Rules { ..rental(), earliest: july(9), latest: july(9), max_days: 1 })
+  expect days.soonest_end(july(9)) == july(9)
+}
+
 test "today is in both the future and the past" {
   future = Availability(Rules { today: july(10), period: :future })
   expect future.range_refusal(july(10), july(11)) is none

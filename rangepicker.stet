@@ -59,7 +59,8 @@ pub fn Picker.new(
   months_shown: MonthCount = 1,
   week_start: Weekday = :monday,
 ) -> Picker fails InvalidRules {
-  claim fails == ((old rules).mistake() is not none)
+  claim succeeds == (old rules).is_valid()
+  claim if fails InvalidRules(mistake) { (old rules).has_mistake(mistake) }
   claim if succeeds { result.rules() == old rules and result.selection is :nothing }
 
   view = View(opening_day(rules), months_shown, looks_back: rules.period is :past)
@@ -278,7 +279,8 @@ pub fn Picker.choose(edit self, range: DateRange) fails Reason {
 // Replaces the rules, as when midnight passes or someone else books a day. If they no longer allow
 // the selection, it's cleared, and the result says why.
 pub fn Picker.set_rules(edit self, take rules: Rules) -> Reason? fails InvalidRules {
-  claim fails == ((old rules).mistake() is not none)
+  claim succeeds == (old rules).is_valid()
+  claim if fails InvalidRules(mistake) { (old rules).has_mistake(mistake) }
   claim if fails { identical(self, old self) }
   claim if succeeds {
     @rules() == old rules

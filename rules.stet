@@ -52,6 +52,14 @@ InvalidRules is Shown {
 }
 
 internal fn Rules.mistake(self) -> InvalidRules? {
+  claim (result is none) == @is_valid()
+  claim if result is some(mistake) { @has_mistake(mistake) }
+
+  // Apart from a minimum below 1, rules are refused only if nobody could choose a range under them.
+  claim if result is not none and @min_days >= 1 {
+    every first: Date { not @has_end(first) }
+  }
+
   if @min_days < 1 { return :min_days_below_one }
   if @max_days is some(most) and most < @min_days { return :max_days_below_min }
   if @earliest is some(earliest) and @latest is some(latest) and latest < earliest {
@@ -99,6 +107,21 @@ Reason is Shown {
 }
 
 // The rest says what the rules mean. Claims are written in these terms, and no code calls them.
+
+pub spec fn Rules.is_valid(self) -> Bool {
+  every mistake in InvalidRules.all { not @has_mistake(mistake) }
+}
+
+pub spec fn Rules.has_mistake(self, mistake: InvalidRules) -> Bool {
+  match mistake {
+    :min_days_below_one => @min_days < 1
+    :max_days_below_min => @max_days is some(most) and most < @min_days
+    :latest_before_earliest =>
+      @earliest is some(earliest) and @latest is some(latest) and precedes(latest, earliest)
+    :no_start_weekdays => @start_weekdays.size == 0
+    :no_end_weekdays => @end_weekdays.size == 0
+  }
+}
 
 pub spec fn Rules.allows(self, first: Date, last: Date) -> Bool {
   1 <= length(first, last)
