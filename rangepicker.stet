@@ -53,6 +53,10 @@ pub type Picker {
     range.first <= range.last
       and every day in @availability.rules.blocked { day < range.first or range.last < day }
   }
+  // No event changes the shape of the calendar.
+  claim every pub method {
+    @week_start == old @week_start and @view.month_count == old @view.month_count
+  }
 
 pub fn Picker.new(
   take rules: Rules,
@@ -62,6 +66,13 @@ pub fn Picker.new(
   claim succeeds == (old rules).is_valid()
   claim if fails InvalidRules(mistake) { (old rules).has_mistake(mistake) }
   claim if succeeds { result.rules() == old rules and result.selection is :nothing }
+  claim if succeeds {
+    result.week_start == week_start
+      and result.months().size == months_shown
+      and result.view.opens_on_focus(looks_back: (old rules).period is :past)
+  }
+
+  claim if succeeds { (old rules).is_nearest_to_today(result.focus()) }
 
   view = View(opening_day(rules), months_shown, looks_back: rules.period is :past)
   Picker { availability: Availability(rules), selection: :nothing, view, week_start }
@@ -81,6 +92,8 @@ pub fn Picker.focus(self) -> Date { @view.focus }
 // Returns the months that are shown, in order.
 pub fn Picker.months(self) -> List<YearMonth> {
   claim result.has(@focus().year_month())
+  claim result.size == @view.month_count
+  claim every at, month in result { view.months_before(month) == @view.first_month + at }
 
   @view.months()
 }
@@ -88,6 +101,7 @@ pub fn Picker.months(self) -> List<YearMonth> {
 // Moves the focus to a day, and brings its month into view.
 pub fn Picker.go_to(edit self, day: Date) {
   claim @focus() == day and @selection == old @selection and @rules() == (old self).rules()
+  claim @view.has_moved_to(day, old @view)
 
   @view.move_to(day)
 }
@@ -96,7 +110,7 @@ pub fn Picker.go_to(edit self, day: Date) {
 // Enter chooses what's previewed. An event that comes late, for a day that has since been paged
 // away, mustn't bring its month back, and is ignored.
 pub fn Picker.hover(edit self, day: Date) {
-  claim @focus() == if @view.shows(day) { day } else { (old self).focus() }
+  claim @focus() == if (old self).months().has(day.year_month()) { day } else { (old self).focus() }
   claim @view.first_month == old @view.first_month
   claim @selection == old @selection and @rules() == (old self).rules()
 
@@ -216,6 +230,7 @@ pub fn Picker.grid(self, month: YearMonth) -> MonthGrid {
 // The day gets the focus even if it's refused.
 pub fn Picker.click(edit self, day: Date) -> Outcome {
   claim @focus() == day and @rules() == (old self).rules()
+  claim @view.has_moved_to(day, old @view)
   claim if (old self).refusal(day) is some(reason) {
     result == :refused(reason) and @selection == old @selection
   } else if old @selection is :started(first) {
@@ -270,6 +285,7 @@ pub fn Picker.choose(edit self, range: DateRange) fails Reason {
   claim if fails Reason(reason) { @rules().explains_range(reason, range.first, range.last) }
   claim if fails Reason(reason) { @rules().leads_for_range(reason, range.first, range.last) }
   claim if succeeds { @selection == :finished(range) } else { identical(self, old self) }
+  claim if succeeds { @view.has_moved_to(range.first, old @view) }
 
   if @availability.range_refusal(range.first, range.last) is some(reason) { fail reason }
   @selection = :finished(range)
@@ -282,6 +298,7 @@ pub fn Picker.set_rules(edit self, take rules: Rules) -> Reason? fails InvalidRu
   claim succeeds == (old rules).is_valid()
   claim if fails InvalidRules(mistake) { (old rules).has_mistake(mistake) }
   claim if fails { identical(self, old self) }
+  claim identical(@view, old @view)
   claim if succeeds {
     @rules() == old rules
       and (result is none) == (old @selection).is_allowed_by(old rules)

@@ -54,6 +54,9 @@ test "a picker opens on today, facing the way that its period goes" {
 
   behind = Picker(Rules { today: july(1), period: :past }, months_shown: 2)
   expect behind.focus() == july(1) and behind.month_names() == "2027-06 2027-07"
+
+  either = Picker(Rules { today: july(1), period: :any_time }, months_shown: 2)
+  expect either.focus() == july(1) and either.month_names() == "2027-07 2027-08"
 }
 
 test "a picker opens on the nearest limit if today is outside its limits" {
@@ -220,6 +223,13 @@ test "the keys go on from the pointer, and Enter chooses what's previewed" {
   expect picker.preview() == july_range(5, 15)
   expect picker.press(:enter) == :finished(july_range(5, 15))
   expect picker.preview() is none
+}
+
+test "a hover reaches every shown month, and no other" {
+  var picker = Picker(rental(), months_shown: 3)
+  picker.hover(date("2027-09-30"))
+  picker.hover(date(each("2027-06-30", "2027-10-01", "2028-07-01")))
+  expect picker.focus() == date("2027-09-30") and picker.month_names() == "2027-07 2027-08 2027-09"
 }
 
 test "a late hover doesn't bring back a month that was paged away" {

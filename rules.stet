@@ -227,9 +227,22 @@ pub spec fn Reason.position(self) -> Int {
 pub spec fn Rules.is_in_period(self, day: Date) -> Bool {
   (if @period is :future { not precedes(day, @today) })
     and (if @period is :past { not precedes(@today, day) })
-    and (if @earliest is some(earliest) { not precedes(day, earliest) })
+    and @is_in_limits(day)
+}
+
+pub spec fn Rules.is_in_limits(self, day: Date) -> Bool {
+  (if @earliest is some(earliest) { not precedes(day, earliest) })
     and (if @latest is some(latest) { not precedes(latest, day) })
 }
+
+// Whether this is the nearest day to today from `earliest` to `latest`.
+pub spec fn Rules.is_nearest_to_today(self, day: Date) -> Bool {
+  @is_in_limits(day) and every other: Date {
+    if @is_in_limits(other) { days_apart(day, @today) <= days_apart(other, @today) }
+  }
+}
+
+pub spec fn days_apart(a: Date, b: Date) -> Int { (time.epoch_day(a) - time.epoch_day(b)).abs() }
 
 pub spec fn length(first: Date, last: Date) -> Int {
   time.epoch_day(last) - time.epoch_day(first) + 1

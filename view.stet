@@ -20,6 +20,7 @@ pub type View {
 // The other months come after the focused one, or before it if the view `looks_back`.
 pub fn View.new(focus: Date, month_count: MonthCount, looks_back: Bool) -> View {
   claim result.focus == focus and result.month_count == month_count
+  claim result.opens_on_focus(looks_back)
 
   first = month_number(focus) - if looks_back { month_count - 1 } else { 0 }
   View { focus, first_month: within_calendar(first, month_count), month_count }
@@ -28,17 +29,24 @@ pub fn View.new(focus: Date, month_count: MonthCount, looks_back: Bool) -> View 
 pub fn View.months(self) -> List<YearMonth> {
   claim result.size == @month_count
   claim result[month_number(@focus) - @first_month] == @focus.year_month()
+  claim every at, month in result { months_before(month) == @first_month + at }
 
   List.filled_by(@month_count, at => month_at(@first_month + at))
 }
 
 pub fn View.shows(self, day: Date) -> Bool {
+  claim result == @months().has(day.year_month()) by {
+    spec at = month_number(day) - @first_month
+    prove if result { @months()[at] == day.year_month() }
+  }
+
   @first_month <= month_number(day) < @first_month + @month_count
 }
 
 // Scrolls no further than it takes to show the day.
 pub fn View.move_to(edit self, day: Date) {
   claim @focus == day and @month_count == old @month_count
+  claim @has_moved_to(day, old self)
 
   month = month_number(day)
   first_month = @first_month.clamp(month - @month_count + 1, month)
@@ -65,4 +73,37 @@ fn month_at(number: MonthNumber) -> YearMonth {
 // Slides a run of months back inside the calendar, if it sticks out at either end.
 fn within_calendar(first: Int, count: MonthCount) -> MonthNumber {
   first.clamp(0, months_in_calendar - count)
+}
+
+// The rest says how a view moves. Claims are written in these terms, and no code calls them.
+
+// The focus is in the first month, or the last if the view looks back, unless there'd be no room
+// in the calendar for the others.
+pub spec fn View.opens_on_focus(self, looks_back: Bool) -> Bool {
+  month = months_before(@focus.year_month())
+  if looks_back {
+    @last_month() == month or @first_month == 0 and @last_month() > month
+  } else {
+    @first_month == month or @last_month() == months_in_calendar - 1 and @first_month < month
+  }
+}
+
+// The focus is on `day`, and the months have scrolled only as far as it took to show it.
+pub spec fn View.has_moved_to(self, day: Date, before: View) -> Bool {
+  month = months_before(day.year_month())
+  @focus == day
+    and @month_count == before.month_count
+    and if month < before.first_month {
+      @first_month == month
+    } else if month > before.last_month() {
+      @last_month() == month
+    } else {
+      @first_month == before.first_month
+    }
+}
+
+pub spec fn View.last_month(self) -> Int { @first_month + @month_count - 1 }
+
+pub spec fn months_before(month: YearMonth) -> Int {
+  YearMonth { year: 0, month: 1 }.months_until(month)
 }
