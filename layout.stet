@@ -65,3 +65,8 @@ pub fn weeks_of(month: YearMonth, week_start: Weekday) -> List<Week> {
 pub spec fn row_of(day: Date, week_start: Weekday) -> Int {
   (day.day - column_of(day, week_start) + 5) / 7
 }
+
+// How many days have passed since the day's week began.
+pub spec fn days_into_week(day: Date, week_start: Weekday) -> Int {
+  (time.weekday_of(day) + 7 - week_start.number) % 7
+}

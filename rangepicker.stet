@@ -230,15 +230,7 @@ pub fn Picker.grid(self, month: YearMonth) -> MonthGrid {
 // The day gets the focus even if it's refused.
 pub fn Picker.click(edit self, day: Date) -> Outcome {
   claim @focus() == day and @rules() == (old self).rules()
-  claim @view.has_moved_to(day, old @view)
-  claim if (old self).refusal(day) is some(reason) {
-    result == :refused(reason) and @selection == old @selection
-  } else if old @selection is :started(first) {
-    result == :finished(DateRange { first, last: day })
-      and @selection == :finished(DateRange { first, last: day })
-  } else {
-    result == :started(day) and @selection == :started(day)
-  }
+  claim @has_clicked(day, result, old self)
 
   @go_to(day)
   if @refusal(day) is some(reason) { return :refused(reason) }
@@ -252,12 +244,40 @@ pub fn Picker.click(edit self, day: Date) -> Outcome {
   :started(day)
 }
 
+// What a click does, whether it comes from the pointer or from Enter.
+spec fn Picker.has_clicked(self, day: Date, outcome: Outcome, before: Picker) -> Bool {
+  @view.has_moved_to(day, before.view)
+    and if before.refusal(day) is some(reason) {
+      outcome == :refused(reason) and @selection == before.selection
+    } else if before.selection is :started(first) {
+      outcome == :finished(DateRange { first, last: day })
+        and @selection == :finished(DateRange { first, last: day })
+    } else {
+      outcome == :started(day) and @selection == :started(day)
+    }
+}
+
 // Enter clicks the focused day, and is the only key with an outcome. Escape gives up a range that's
 // been started, but keeps a finished one. The others move the focus.
 pub fn Picker.press(edit self, key: Key) -> Outcome? {
   claim @rules() == (old self).rules()
   claim (result is not none) == (key is :enter)
   claim key is :enter | :escape or @selection == old @selection
+  claim match key {
+    :left => @view.has_stepped(-1, old @view)
+    :right => @view.has_stepped(1, old @view)
+    :up => @view.has_stepped(-7, old @view)
+    :down => @view.has_stepped(7, old @view)
+    :home => @view.has_stepped(-layout.days_into_week((old self).focus(), @week_start), old @view)
+    :end => @view.has_stepped(6 - layout.days_into_week((old self).focus(), @week_start), old @view)
+    :page_up => @view.has_turned(-1, old @view)
+    :page_down => @view.has_turned(1, old @view)
+    :shift_page_up => @view.has_turned(-12, old @view)
+    :shift_page_down => @view.has_turned(12, old @view)
+    :enter => result is some(outcome) and @has_clicked((old self).focus(), outcome, old self)
+    :escape => identical(@view, old @view)
+      and @selection == if old @selection is :started(_) { :nothing } else { old @selection }
+  }
 
   column = layout.column_of(@focus(), @week_start)
   match key {

@@ -177,6 +177,10 @@ test "a page key turns all the shown months" {
   _ = picker.press(:page_down)
   expect picker.month_names() == "2027-08 2027-09"
 
+  picker.hover(date("2027-09-15"))
+  _ = picker.press(:page_up)
+  expect picker.month_names() == "2027-07 2027-08" and picker.focus() == date("2027-08-15")
+
   picker.go_to(date("9999-12-01"))
   picker.go_to(date("9999-11-01"))
   _ = picker.press(:page_down)

@@ -55,11 +55,15 @@ pub fn View.move_to(edit self, day: Date) {
 
 // Moves the focus by some days, unless that would leave the calendar.
 pub fn View.step(edit self, days: Int) {
+  claim @has_stepped(days, old self)
+
   if @focus.plus_days(days) is some(day) { @move_to(day) }
 }
 
 // Moves the focus and the shown months together, unless the focus would leave the calendar.
 pub fn View.turn(edit self, months: Int) {
+  claim @has_turned(months, old self)
+
   focus = @focus.plus_months(months) else return
   self = View { ..self, focus, first_month: within_calendar(@first_month + months, @month_count) }
 }
@@ -102,8 +106,44 @@ pub spec fn View.has_moved_to(self, day: Date, before: View) -> Bool {
     }
 }
 
+// The focus has gone this many days. If the calendar has no such day, nothing has changed.
+pub spec fn View.has_stepped(self, days: Int, before: View) -> Bool {
+  if is_in_calendar(time.epoch_day(before.focus) + days) {
+    time.epoch_day(@focus) == time.epoch_day(before.focus) + days and @has_moved_to(@focus, before)
+  } else {
+    identical(self, before)
+  }
+}
+
+// The focus has gone this many months, to the same day or else the month's last. The shown months
+// have gone as far, or up to an end of the calendar. If the calendar has no such month, nothing has
+// changed.
+pub spec fn View.has_turned(self, months: Int, before: View) -> Bool {
+  month = months_before(before.focus.year_month()) + months
+  if 0 <= month < months_in_calendar {
+    months_before(@focus.year_month()) == month
+      and @focus.day == min(before.focus.day, time.days_in_month(@focus.year, @focus.month))
+      and @month_count == before.month_count
+      and if before.first_month + months < 0 {
+        @first_month == 0
+      } else if before.last_month() + months >= months_in_calendar {
+        @last_month() == months_in_calendar - 1
+      } else {
+        @first_month == before.first_month + months
+      }
+  } else {
+    identical(self, before)
+  }
+}
+
 pub spec fn View.last_month(self) -> Int { @first_month + @month_count - 1 }
 
 pub spec fn months_before(month: YearMonth) -> Int {
   YearMonth { year: 0, month: 1 }.months_until(month)
+}
+
+spec fn is_in_calendar(epoch_day: Int) -> Bool {
+  time.epoch_day(Date { year: 0, month: 1, day: 1 })
+    <= epoch_day
+    <= time.epoch_day(Date { year: 9999, month: 12, day: 31 })
 }
