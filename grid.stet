@@ -34,6 +34,11 @@ pub spec fn MonthGrid.holds_every_date(self) -> Bool {
   }
 }
 
+// The month ends in the last row, so there's no blank one after it.
+pub spec fn MonthGrid.has_no_spare_week(self) -> Bool {
+  4 <= @weeks.size <= 6 and @weeks.size == row_of(@month.last_day(), @headings[0]) + 1
+}
+
 // A date has just one row and one column, so this also rules out a date that's there twice.
 pub spec fn MonthGrid.has_each_cell_in_place(self) -> Bool {
   every row, week in @weeks {

@@ -27,6 +27,7 @@ pub fn column_of(day: Date, week_start: Weekday) -> Int {
 
 pub fn weeks_of(month: YearMonth, week_start: Weekday) -> List<Week> {
   claim 4 <= result.size <= 6
+  claim result.size == row_of(month.last_day(), week_start) + 1
 
   // Each date of the month is in its own place, and nothing else is anywhere.
   claim every day: Date {

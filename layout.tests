@@ -16,6 +16,10 @@ test "a month can fill exactly four weeks" {
     == ["1 2 3 4 5 6 7", "8 9 10 11 12 13 14", "15 16 17 18 19 20 21", "22 23 24 25 26 27 28"]
 }
 
+test "a month that ends in the last column has no blank week after it" {
+  expect day_numbers("2027-04", :saturday).last() == "24 25 26 27 28 29 30"
+}
+
 test "a month can touch six weeks" {
   expect day_numbers("2027-01", :sunday) == [
     "0 0 0 0 0 1 2",

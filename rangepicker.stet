@@ -215,6 +215,11 @@ pub fn Picker.grids(self) -> List<MonthGrid> {
 pub fn Picker.grid(self, month: YearMonth) -> MonthGrid {
   claim result.month == month and result.headings[0] == @week_start
   claim result.holds_every_date() and result.has_each_cell_in_place()
+  claim result.has_no_spare_week()
+  claim every column in 1..7 {
+    result.headings[column].number == result.headings[column - 1].number % 7 + 1
+  }
+
   claim every week in result.weeks {
     every place in week {
       if place is some(cell) { cell == @cell(cell.date) }
