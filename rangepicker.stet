@@ -9,7 +9,7 @@ import time { Date, YearMonth }
 import ./availability { Availability }
 import ./grid
 import ./layout
-import ./rules { is_within }
+import ./rules { is_within, precedes }
 import ./selection
 import ./view { View }
 
@@ -134,7 +134,9 @@ pub fn Picker.preview(self) -> DateRange? {
 // away, and `go_to` can show it.
 pub fn Picker.soonest_end(self) -> Date? {
   claim if @selection is :started(first) {
-    result is some(last) and @rules().allows(first, last)
+    result is some(last) and @rules().allows(first, last) and every day: Date {
+      if @rules().allows(first, day) { not precedes(day, last) }
+    }
   } else {
     result is none
   }

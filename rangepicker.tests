@@ -248,6 +248,8 @@ test "the soonest end can be found when it's months away" {
   expect picker.soonest_end() is none
   _ = picker.click(july(1))
   expect picker.soonest_end() == date("2027-10-03")
+  picker.go_to(date("2027-10-10"))
+  expect picker.soonest_end() == date("2027-10-03")
 }
 
 test "a saved range is held to the same rules as a clicked one" {
