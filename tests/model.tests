@@ -1,12 +1,31 @@
 // Compares the picker with a slow model that tries every range. The model knows a day only as its
-// number in July 2027, and does no date arithmetic of the package's or of std's.
+// number in a window of 31 days, and does no date arithmetic of the package's or of std's.
 import rangepicker { DateRange, Period, Picker, Rules, Selection, Weekday }
-import ../helpers { july }
+import time { Date }
 
 type Day = Int where 1 <= it <= 31
 type Length = Int where 1 <= it <= 12
 type BlockedDays = List<Day> where it.size <= 5
 type ClosedWeekdays = List<Weekday> where it.size <= 6
+
+// Each window begins on a Thursday. `ends_on` is the last day of the month that it begins in.
+table Window | year: Int | month: Int | begins_on: Int | ends_on: Int {
+  one_month  | 2027      | 7          | 1              | 31
+  month_end  | 2027      | 9          | 16             | 30
+  year_end   | 2027      | 12         | 16             | 31
+  leap_day   | 2028      | 2          | 17             | 29
+}
+
+fn Window.date(self, day: Day) -> Date {
+  number = @begins_on + day - 1
+  date = if number <= @ends_on {
+    Date.of(@year, @month, number)
+  } else {
+    Date.of(@year + @month / 12, @month % 12 + 1, number - @ends_on)
+  }
+
+  date else panic("the window has that day")
+}
 
 data Terms {
   today: Day,
@@ -18,13 +37,13 @@ data Terms {
   no_end_on: ClosedWeekdays,
 }
 
-fn Terms.rules(self) -> Rules {
+fn Terms.rules(self, window: Window) -> Rules {
   Rules {
-    today: july(@today),
+    today: window.date(@today),
     period: @period,
-    earliest: july(1),
-    latest: july(31),
-    blocked: @blocked.map(day => july(day)),
+    earliest: window.date(1),
+    latest: window.date(31),
+    blocked: @blocked.map(day => window.date(day)),
     min_days: @min_days,
     max_days: @lengths.map(lengths => @min_days + lengths - 1),
     start_weekdays: Weekday.all.filter(weekday => not @no_start_on.has(weekday)),
@@ -97,12 +116,24 @@ fn Model.change_terms(edit self, terms: Terms) {
   if not holds { @clear() }
 }
 
-fn expect_same_cells(picker: Picker, model: Model) {
-  cells = picker.grids()[0].weeks.flat_map(week => week.filter_map(place => place))
-  expect cells.size == 31
+fn expect_same_cells(picker: Picker, model: Model, window: Window) {
+  cells =
+    picker.grids().flat_map(grid => grid.weeks.flat_map(week => week.filter_map(place => place)))
+  expect picker.grids()[0].weeks.sum(week => week.count(place => place is not none))
+    == window.ends_on
+
+  before = window.begins_on - 1
+  for cell in cells[..before] + cells[before + 31..] {
+    expect not (cell.is_today
+      or cell.is_focused
+      or cell.is_chosen
+      or cell.is_previewed
+      or cell.is_available())
+  }
+
   for day in 1..=31 {
-    cell = cells[day - 1]
-    expect cell.date == july(day)
+    cell = cells[before + day - 1]
+    expect cell.date == window.date(day)
     expect cell.is_today == (day == model.terms.today)
     expect cell.is_focused == (day == model.focus)
     expect cell.is_available() == model.is_available(day)
@@ -119,23 +150,31 @@ fn expect_same_cells(picker: Picker, model: Model) {
 type Step = click(Day) | click_available(u8) | hover(Day) | enter | escape | change_terms(Terms)
 
 test "every cell agrees with the model after every step" (terms: Terms, steps: List<Step>) {
-  var picker = Picker(terms.rules()), model = Model { terms, focus: terms.today }
-  expect_same_cells(picker, model)
+  window = each(Window.all)
+  var picker = Picker(terms.rules(window), months_shown: 2)
+  var model = Model { terms, focus: terms.today }
+  expect picker.focus() == window.date(terms.today)
+
+  // Coming back from a later month shows the one that the window begins in, and the next.
+  _ = picker.press(:shift_page_down)
+  picker.go_to(window.date(1))
+  picker.hover(window.date(terms.today))
+  expect_same_cells(picker, model, window)
   for step in steps {
     match step {
       :click(day) => {
-        _ = picker.click(july(day))
+        _ = picker.click(window.date(day))
         model.click(day)
       }
       :click_available(pick) => {
         days = List.filled_by(31, at => Day(at + 1)).filter(day => model.is_available(day))
         if days.is_empty() { continue }
         day = days[Int(pick) % days.size]
-        expect picker.click(july(day)) is not :refused(_)
+        expect picker.click(window.date(day)) is not :refused(_)
         model.click(day)
       }
       :hover(day) => {
-        picker.hover(july(day))
+        picker.hover(window.date(day))
         model.focus = day
       }
       :enter => {
@@ -147,11 +186,11 @@ test "every cell agrees with the model after every step" (terms: Terms, steps: L
         if model.last is none { model.clear() }
       }
       :change_terms(changed) => {
-        _ = picker.set_rules(changed.rules())
+        _ = picker.set_rules(changed.rules(window))
         model.change_terms(changed)
       }
     }
 
-    expect_same_cells(picker, model)
+    expect_same_cells(picker, model, window)
   }
 }
