@@ -9,9 +9,10 @@
 1. I'm offered a first day only if there's a last day that goes with it.
 2. My finished range never includes a blocked day, and keeps to the other rules too, even if they change while I'm choosing.
 3. No allowed range is kept from me.
-4. A click does what the cell said that it would, and the reason that I'm given for an unavailable day is true.
+4. A click does what the cell said that it would, and the reason that I'm given for an unavailable day, or for a range that's refused or dropped, is true.
 5. Each month shows every one of its dates exactly once, under the right weekday.
 6. I can always see the day that has the focus.
+7. The days that are marked as today, focused, previewed or chosen are just the ones that are, in every month.
 
 ## Other rules
 - A picker opens on today, or on `earliest` or `latest` if today is outside them. When several months are shown, the others come before that month for a `:past` period, and after it otherwise.

@@ -65,11 +65,21 @@ You can also read `selection`, `range()`, `preview()`, `focus()`, `months()`, `c
 
 ## What's proved
 These hold for any rules that the picker accepts, and for every date in the years 0 to 9999. `Rules.allows` in rules.stet defines an allowed range.
-- A day is available as a start exactly when some allowed end exists for it, and as an end exactly when it finishes an allowed range.
-- A finished range never includes a blocked day and keeps to all the current rules, and a first day always has an allowed end, after any events and changes of rules.
-- A click is accepted exactly when its cell is available, and a refused one leaves the selection alone. The reason on an unavailable cell is true.
-- Each month's grid holds every one of its dates exactly once, under the right weekday.
-- The focused day's month is always shown.
+- A day is available as a start exactly when some allowed end exists for it, and as an end exactly when it finishes an allowed range. `choose` accepts exactly the allowed ranges, and `soonest_end()` gives the earliest allowed end.
+- A finished range never includes a blocked day and keeps to all the current rules, and a first day always has an allowed end, after any events and changes of rules. `set_rules` clears a selection only if it has to.
+- A click is accepted exactly when its cell is available, and a refused one leaves the selection alone. Enter does just what a click on the focused day does.
+- The reason from a cell, a click, `choose` or `set_rules` is true. If several apply, it's the first in the order that rules.stet gives.
+- A cell is marked as today, focused, previewed or chosen exactly when it is, in any month. A blocked day is never available, previewed or chosen.
+- Each month's grid holds every one of its dates exactly once, under the right weekday. Its headings run in order from `week_start`, and it has no blank week.
+- The picker shows `months_shown` months in a row, and the focused day's month is always one of them. It opens where NOTES.md says, and each key, hover and click moves the focus and the months as this page and NOTES.md say.
+- Rules are refused as invalid in just the cases listed above, and the mistake that's named is one that they have. Apart from a `min_days` below 1, refused rules would have allowed no range.
 - No call panics, given arguments that fit their types.
 
-Only tested: where each key moves the focus, which other months are shown, the order of the headings, the cells' today, focused, previewed and chosen marks, which reason is given when several apply, and which rules are refused as invalid. The marks are compared with a model that tries every range, and a script checks all 120,000 months with 900,000 blocked days, in about a second.
+The proofs take std's date arithmetic as given. They're about the values that the package returns, and not about how you draw them, or about time or memory. None of these rules is left to a check at run time.
+
+Only tested:
+- The English words of each `Reason` and `InvalidRules`, and how a range prints. The proofs stop at the case, such as `:in_the_past`.
+- That each `Weekday` has the right name. The proofs know a weekday by its number.
+- That the proofs' definitions mean what SPEC.md does. A model that tries every range, with no date arithmetic, is compared with the cells inside one month, and across a month's end, a year's end and a leap day.
+- The largest input. A script checks all 120,000 months with 900,000 blocked days, in about a second.
+- The demo.

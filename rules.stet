@@ -207,6 +207,7 @@ pub spec fn Reason.is_listed_before(self, other: Reason) -> Bool {
   }
 }
 
+// This has to follow the list of cases in `Reason`.
 pub spec fn Reason.position(self) -> Int {
   match self {
     :in_the_past => 1
