@@ -68,7 +68,7 @@ These hold for any rules that the picker accepts, and for every date in the year
 - A day is available as a start exactly when some allowed end exists for it, and as an end exactly when it finishes an allowed range. `choose` accepts exactly the allowed ranges, and `soonest_end()` gives the earliest allowed end.
 - A finished range never includes a blocked day and keeps to all the current rules, and a first day always has an allowed end, after any events and changes of rules. `set_rules` clears a selection only if it has to.
 - A click is accepted exactly when its cell is available, and a refused one leaves the selection alone. Enter does just what a click on the focused day does.
-- The reason from a cell, a click, `choose` or `set_rules` is true. If several apply, it's the first in the order that rules.stet gives.
+- The reason from a cell, a click, `choose` or `set_rules` is true. If several apply, it's the first in the order of `Reason.position` in rules.stet, and a range's first day comes before its last.
 - A cell is marked as today, focused, previewed or chosen exactly when it is, in any month. A blocked day is never available, previewed or chosen.
 - Each month's grid holds every one of its dates exactly once, under the right weekday. Its headings run in order from `week_start`, and it has no blank week.
 - The picker shows `months_shown` months in a row, and the focused day's month is always one of them. It opens where NOTES.md says, and each key, hover and click moves the focus and the months as this page and NOTES.md say.

@@ -71,8 +71,9 @@ internal fn Rules.mistake(self) -> InvalidRules? {
   none
 }
 
-// Why a day is unavailable. If several reasons apply, the first one here is given. A whole range is
-// refused for a fault of its first day itself, if there is one, and otherwise as its last day is.
+// Why a day is unavailable. If several reasons apply, the first by `Reason.position` is given. A
+// whole range is refused for a fault of its first day itself, if there is one, and otherwise as its
+// last day is.
 pub type Reason =
   | in_the_past
   | in_the_future
@@ -207,7 +208,7 @@ pub spec fn Reason.is_listed_before(self, other: Reason) -> Bool {
   }
 }
 
-// This has to follow the list of cases in `Reason`.
+// The order in which reasons are given, when several apply.
 pub spec fn Reason.position(self) -> Int {
   match self {
     :in_the_past => 1
