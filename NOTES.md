@@ -21,5 +21,5 @@
 - Paging from the 31st to a shorter month lands on its last day, and the next page goes on from that day.
 - A key that would take the focus outside the years 0 to 9999 leaves it where it is.
 - The pointer and the keys share one focus, so a preview stays when the pointer leaves the calendar. Hovering never scrolls, and a hover on a day that isn't shown is ignored.
-- Of several reasons for a day, I'm given the first by `Reason.position` in rules.stet, and of several blocked days in a range, the earliest. A whole range, from `choose` or `set_rules`, is refused for a fault of its first day before any of its last. The reason doesn't say which of the two it's about.
+- Of several reasons for a day, I'm given the first by `Reason.position` in rules.stet, and of several blocked days in a range, the earliest. A whole range, from `choose` or `set_rules`, is refused for a fault of its first day before any of its last.
 - New rules that rule out any part of the selection clear all of it, even if its first day could still start a range. They never move the focus.

@@ -43,7 +43,9 @@ demo/main.stet is a small program that draws the grids as text. Its arguments ar
 | `min_days`, `max_days` | Limits on the length. **Both ends count,** so three nights are four days | 1, none |
 | `start_weekdays`, `end_weekdays` | The weekdays on which a range may start and end | all |
 
-`Picker(rules, months_shown: 1, week_start: :monday)` fails with `InvalidRules` if `min_days` is below 1, a pair of limits is the wrong way round, or a list of weekdays is empty.
+`Picker(rules, months_shown: 1, week_start: :monday)` fails with `InvalidRules` if `min_days` is below 1, a pair of limits is the wrong way round, or a list of weekdays is empty. That can come about as time passes, if an `earliest` that follows today overtakes a fixed `latest`.
+
+Valid rules may still allow no range, and then every day is unavailable. For example, Saturday to Saturday is eight days, so it can't be had with `max_days: 7`.
 
 ## Events
 | Call | What it does |
@@ -54,7 +56,9 @@ demo/main.stet is a small program that draws the grids as text. Its arguments ar
 | `go_to(day)` | Focuses a day and shows its month |
 | `clear()` | Forgets the selection. Give it a button, since it's how someone without a keyboard takes back a first day |
 | `choose(range)` | Sets a typed or saved range, or fails with the reason that it isn't allowed |
-| `set_rules(rules)` | Takes new rules, as after midnight or someone else's booking. If they rule out the selection, it clears it and returns the reason |
+| `set_rules(rules)` | Takes new rules, as after midnight or someone else's booking. If they rule out the selection, it clears it and returns the reason. If they're invalid, it fails with `InvalidRules`, and **the old rules and selection stay,** so stop taking choices |
+
+A reason from `choose` or `set_rules` that says "this day" means the first or the last day of the range, and doesn't say which. It may not be the focused day, so show it beside the range.
 
 ## What to draw
 `grids()` returns a `MonthGrid` for each shown month, with its `month`, the weekday `headings` and four to six `weeks` of seven places. A place is none outside the month, and otherwise a `Cell` with `date`, `is_today`, `is_focused`, `is_previewed`, `is_chosen`, `is_available()` and, when it's unavailable, a `reason`.
@@ -75,10 +79,11 @@ These hold for any rules that the picker accepts, and for every date in the year
 - Rules are refused as invalid in just the cases listed above, and the mistake that's named is one that they have. Apart from a `min_days` below 1, refused rules would have allowed no range.
 - No call panics, given arguments that fit their types.
 
-The proofs take std's date arithmetic as given. They're about the values that the package returns, and not about how you draw them, or about time or memory. None of these rules is left to a check at run time.
+The proofs take std's date arithmetic as given. They're about the values that the package returns, and not about how you draw them, or about memory, or how soon a call ends, if at all. None of these rules is left to a check at run time.
 
 Only tested:
 - The English words of each `Reason` and `InvalidRules`, and how a range prints. The proofs stop at the case, such as `:in_the_past`.
+- The defaults, such as all weekdays and no maximum. The proofs start from the values that the picker is given.
 - That each `Weekday` has the right name. The proofs know a weekday by its number.
 - That the proofs' definitions mean what SPEC.md does. A model that tries every range, with no date arithmetic, is compared with the cells inside one month, and across a month's end, a year's end and a leap day.
 - The largest input. A script checks all 120,000 months with 900,000 blocked days, in about a second.
