@@ -1,9 +1,13 @@
 # Notes
 
 ## Open questions
+- **Should `latest` before `earliest` be an error?** It is, since it's usually a mistake. But with a day's notice and a season that ends on September 30, it comes about by itself on the 30th. Then `Picker` fails, and `set_rules` fails and keeps yesterday's rules, so a caller that carries on still offers the 30th, even if the new rules blocked it. The alternative is to accept such rules and offer no day, as already happens when today is after `latest`.
+- **Should a range's reason name its day?** It doesn't. If July 5 to 8 is chosen and someone books the 5th, `set_rules` says "this day is blocked", while the focus is on the 8th, which is free. `choose` says the same for either end. The alternative is a date in these cases, as in `:blocked(day)`, which changes what callers match on.
+- **Should rules that allow no range at all be refused?** Only the plain mistakes are. Saturday to Saturday with `min_days` and `max_days` of 7, from counting nights, is accepted, and someone can page forever without finding a first day. The alternatives are to refuse lengths that fit no pair of weekdays, or to add a call that finds the nearest available start, if there is one.
 - **What does today rule out?** SPEC.md names rentals, which lie ahead, and reports, which lie behind. So the caller has to say which it wants, with `period`. Today itself is allowed either way.
 - **Is a length counted in days or in nights?** It's in days, with both ends counted. So a range can't end on a blocked day, even as a morning of departure.
 - **Should a click before the first day begin a new range?** It doesn't. That day can't complete the range, so it's shown as unavailable and the click is refused. Escape or `clear` begins again.
+- **Should a first day outlive the rest of its range?** It doesn't. If July 5 to 15 is chosen and someone books the 14th, `set_rules` clears all of it. The alternative is to keep the 5th as a started range.
 
 ## What must always hold
 1. I'm offered a first day only if there's a last day that goes with it.
@@ -22,4 +26,4 @@
 - A key that would take the focus outside the years 0 to 9999 leaves it where it is.
 - The pointer and the keys share one focus, so a preview stays when the pointer leaves the calendar. Hovering never scrolls, and a hover on a day that isn't shown is ignored.
 - Of several reasons for a day, I'm given the first by `Reason.position` in rules.stet, and of several blocked days in a range, the earliest. A whole range, from `choose` or `set_rules`, is refused for a fault of its first day before any of its last.
-- New rules that rule out any part of the selection clear all of it, even if its first day could still start a range. They never move the focus.
+- New rules never move the focus.
