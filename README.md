@@ -43,9 +43,9 @@ demo/main.stet is a small program that draws the grids as text. Its arguments ar
 | `min_days`, `max_days` | Limits on the length. **Both ends count,** so three nights are four days | 1, none |
 | `start_weekdays`, `end_weekdays` | The weekdays on which a range may start and end | all |
 
-`Picker(rules, months_shown: 1, week_start: :monday)` fails with `InvalidRules` if `min_days` is below 1, a pair of limits is the wrong way round, or a list of weekdays is empty. That can come about as time passes, if an `earliest` that follows today overtakes a fixed `latest`.
+`Picker(rules, months_shown: 1, week_start: :monday)` fails with `InvalidRules` if `min_days` is below 1, `max_days` is below `min_days`, or a list of weekdays is empty. No date makes rules invalid.
 
-Valid rules may still allow no range, and then every day is unavailable. For example, Saturday to Saturday is eight days, so it can't be had with `max_days: 7`.
+Valid rules may still allow no range, and then every day is unavailable. For example, Saturday to Saturday is eight days, so it can't be had with `max_days: 7`. Nor is there a range if `latest` is before `earliest`, as when a day's notice overtakes the end of a season.
 
 ## Events
 | Call | What it does |

@@ -8,12 +8,6 @@ test "rules that contradict themselves are refused" {
   }) fails :min_days_below_one
 
   expect Availability(Rules { ..rental(), min_days: 3, max_days: 2 }) fails :max_days_below_min
-  expect Availability(Rules {
-    ..rental(),
-    earliest: july(9),
-    latest: july(8),
-  }) fails :latest_before_earliest
-
   expect Availability(Rules { ..rental(), start_weekdays: [] }) fails :no_start_weekdays
   expect Availability(Rules { ..rental(), end_weekdays: [] }) fails :no_end_weekdays
 }
@@ -21,6 +15,18 @@ test "rules that contradict themselves are refused" {
 test "limits may meet, and leave just one range" {
   days = Availability(Rules { ..rental(), earliest: july(9), latest: july(9), max_days: 1 })
   expect days.soonest_end(july(9)) == july(9)
+}
+
+test "limits may cross, and leave no range" {
+  days = Availability(Rules { ..rental(), earliest: july(9), latest: july(6), blocked: [july(7)] })
+  expect days.start_refusal(date("2027-06-30")) == :in_the_past
+  expect days.start_refusal(july(each(1..=8))) == :too_early
+  expect days.start_refusal(july(each(9, 10))) == :too_late
+}
+
+test "crossed limits don't hide a mistake" {
+  crossed = Rules { ..rental(), earliest: july(9), latest: july(8) }
+  expect Availability(Rules { ..crossed, end_weekdays: [] }) fails :no_end_weekdays
 }
 
 test "today is in both the future and the past" {

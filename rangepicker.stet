@@ -53,6 +53,8 @@ pub type Picker {
     range.first <= range.last
       and every day in @availability.rules.blocked { day < range.first or range.last < day }
   }
+  // Nothing stays chosen once a season is over.
+  claim if @availability.rules.has_crossed_limits() { @selection is :nothing }
   // No event changes the shape of the calendar.
   claim every pub method {
     @week_start == old @week_start and @view.month_count == old @view.month_count
@@ -72,14 +74,24 @@ pub fn Picker.new(
       and result.view.opens_on_focus(looks_back: (old rules).period is :past)
   }
 
-  claim if succeeds { (old rules).is_nearest_to_today(result.focus()) }
+  claim if succeeds {
+    if (old rules).has_crossed_limits() {
+      result.focus() == (old rules).today
+    } else {
+      (old rules).is_nearest_to_today(result.focus())
+    }
+  }
 
   view = View(opening_day(rules), months_shown, looks_back: rules.period is :past)
   Picker { availability: Availability(rules), selection: :nothing, view, week_start }
 }
 
-// Today, or else the nearest day to it from `earliest` to `latest`.
+// Today, or else the nearest day to it from `earliest` to `latest`, if there are any such days.
 fn opening_day(rules: Rules) -> Date {
+  if rules.earliest is some(earliest) and rules.latest is some(latest) and latest < earliest {
+    return rules.today
+  }
+
   if rules.earliest is some(earliest) and rules.today < earliest { return earliest }
   if rules.latest is some(latest) and latest < rules.today { return latest }
   rules.today
@@ -194,6 +206,9 @@ pub fn Picker.cell(self, day: Date) -> Cell {
   claim if @rules().blocked.has(day) {
     not result.is_available() and not result.is_previewed and not result.is_chosen
   }
+
+  // Nor does any day, once a season is over.
+  claim if @rules().has_crossed_limits() { not result.is_available() }
 
   Cell {
     date: day,

@@ -65,6 +65,11 @@ test "a picker opens on the nearest limit if today is outside its limits" {
     == date("2026-12-31")
 }
 
+test "a picker opens on today if its limits have crossed" {
+  today = july(each(1, 10, 15, 20, 31))
+  expect Picker(Rules { ..rental(), today, earliest: july(20), latest: july(10) }).focus() == today
+}
+
 test "a click moves the focus, even to a day that's refused" {
   var picker = Picker(rental())
   expect picker.click(date("2027-06-30")) == :refused(:in_the_past)
@@ -313,4 +318,44 @@ test "invalid rules change nothing" {
   picker.choose(july_range(5, 8))
   expect picker.set_rules(Rules { ..rental(), min_days: 0 }) fails :min_days_below_one
   expect picker.rules() == rental() and picker.range() == july_range(5, 8)
+}
+
+// With a day's notice, nothing is left of a season on its last day.
+fn season_over() -> Rules {
+  last_day = date("2027-09-30")
+  Rules {
+    today: last_day,
+    period: :future,
+    earliest: date("2027-10-01"),
+    latest: last_day,
+    blocked: [last_day],
+  }
+}
+
+test "the rules for a season's last day replace the old ones, and drop the selection" {
+  last_day = date("2027-09-30")
+  var picker = Picker(Rules {
+    today: date("2027-09-29"),
+    period: :future,
+    earliest: last_day,
+    latest: last_day,
+  })
+
+  if each(true, false) {
+    picker.choose(DateRange { first: last_day, last: last_day })
+  } else {
+    _ = picker.click(last_day)
+  }
+
+  expect picker.set_rules(season_over()) == :too_early
+  expect picker.rules() == season_over() and picker.selection == :nothing
+}
+
+test "a picker opens on a season's last day, and offers nothing" {
+  picker = Picker(season_over(), months_shown: 2)
+  expect picker.focus() == date("2027-09-30")
+  expect picker.cell(date("2027-09-29")).reason == :in_the_past
+  expect picker.cell(date("2027-09-30")).reason == :too_early
+  expect picker.cell(date("2027-10-01")).reason == :too_late
+  expect picker.days_where(cell => cell.is_available()) == []
 }

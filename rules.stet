@@ -31,11 +31,11 @@ pub data Rules {
 }
 
 // A minimum below 1 suggests that nights were counted, and each of the others would silently make
-// every day unavailable.
+// every day unavailable. `latest` before `earliest` isn't a mistake, since with a day's notice it
+// comes about by itself when a season ends.
 pub type InvalidRules =
   | min_days_below_one
   | max_days_below_min
-  | latest_before_earliest
   | no_start_weekdays
   | no_end_weekdays
 
@@ -44,7 +44,6 @@ InvalidRules is Shown {
     match self {
       :min_days_below_one => "min_days is less than 1"
       :max_days_below_min => "max_days is less than min_days"
-      :latest_before_earliest => "latest is before earliest"
       :no_start_weekdays => "start_weekdays is empty"
       :no_end_weekdays => "end_weekdays is empty"
     }
@@ -62,10 +61,6 @@ internal fn Rules.mistake(self) -> InvalidRules? {
 
   if @min_days < 1 { return :min_days_below_one }
   if @max_days is some(most) and most < @min_days { return :max_days_below_min }
-  if @earliest is some(earliest) and @latest is some(latest) and latest < earliest {
-    return :latest_before_earliest
-  }
-
   if @start_weekdays.is_empty() { return :no_start_weekdays }
   if @end_weekdays.is_empty() { return :no_end_weekdays }
   none
@@ -117,11 +112,18 @@ pub spec fn Rules.has_mistake(self, mistake: InvalidRules) -> Bool {
   match mistake {
     :min_days_below_one => @min_days < 1
     :max_days_below_min => @max_days is some(most) and most < @min_days
-    :latest_before_earliest =>
-      @earliest is some(earliest) and @latest is some(latest) and precedes(latest, earliest)
     :no_start_weekdays => @start_weekdays.size == 0
     :no_end_weekdays => @end_weekdays.size == 0
   }
+}
+
+// The passing of time never makes rules invalid, whichever of their dates move with it.
+pub proof fn dates_never_make_rules_invalid(rules: Rules, later: Rules) {
+  require rules.is_valid()
+  require later.min_days == rules.min_days and later.max_days == rules.max_days
+  require later.start_weekdays == rules.start_weekdays and later.end_weekdays == rules.end_weekdays
+
+  claim later.is_valid()
 }
 
 pub spec fn Rules.allows(self, first: Date, last: Date) -> Bool {
@@ -235,6 +237,10 @@ pub spec fn Rules.is_in_period(self, day: Date) -> Bool {
 pub spec fn Rules.is_in_limits(self, day: Date) -> Bool {
   (if @earliest is some(earliest) { not precedes(day, earliest) })
     and (if @latest is some(latest) { not precedes(latest, day) })
+}
+
+pub spec fn Rules.has_crossed_limits(self) -> Bool {
+  @earliest is some(earliest) and @latest is some(latest) and precedes(latest, earliest)
 }
 
 // Whether this is the nearest day to today from `earliest` to `latest`.

@@ -23,9 +23,8 @@ test reason_in_words {
 fn mistake_in_words(mistake: InvalidRules) -> Text { "{mistake}" }
 
 test mistake_in_words {
-  :min_days_below_one     => "min_days is less than 1"
-  :max_days_below_min     => "max_days is less than min_days"
-  :latest_before_earliest => "latest is before earliest"
-  :no_start_weekdays      => "start_weekdays is empty"
-  :no_end_weekdays        => "end_weekdays is empty"
+  :min_days_below_one => "min_days is less than 1"
+  :max_days_below_min => "max_days is less than min_days"
+  :no_start_weekdays  => "start_weekdays is empty"
+  :no_end_weekdays    => "end_weekdays is empty"
 }

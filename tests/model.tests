@@ -30,6 +30,7 @@ fn Window.date(self, day: Day) -> Date {
 data Terms {
   today: Day,
   period: Period,
+  limits: (Day, Day)?,  // The earliest and latest days, which may cross. None is the whole window.
   blocked: BlockedDays,
   min_days: Length,
   lengths: Length?,  // How many different lengths are allowed.
@@ -37,12 +38,16 @@ data Terms {
   no_end_on: ClosedWeekdays,
 }
 
+fn Terms.earliest(self) -> Day { @limits.map(limits => limits.0) else 1 }
+
+fn Terms.latest(self) -> Day { @limits.map(limits => limits.1) else 31 }
+
 fn Terms.rules(self, window: Window) -> Rules {
   Rules {
     today: window.date(@today),
     period: @period,
-    earliest: window.date(1),
-    latest: window.date(31),
+    earliest: window.date(@earliest()),
+    latest: window.date(@latest()),
     blocked: @blocked.map(day => window.date(day)),
     min_days: @min_days,
     max_days: @lengths.map(lengths => @min_days + lengths - 1),
@@ -64,7 +69,7 @@ const first_week: [Weekday; 7] = [
 fn Terms.allows(self, first: Day, last: Day) -> Bool {
   var length = 0
   for day in first..=last {
-    if @blocked.has(day) { return false }
+    if @blocked.has(day) or day < @earliest() or day > @latest() { return false }
     if @period is :future and day < @today or @period is :past and day > @today { return false }
     length += 1
   }
@@ -81,6 +86,10 @@ fn Terms.can_start(self, first: Day) -> Bool {
   }
 
   false
+}
+
+fn Terms.opening_day(self) -> Day {
+  if @latest() < @earliest() { @today } else { @today.clamp(@earliest(), @latest()) }
 }
 
 data Model { terms: Terms, focus: Day, first: Day? = none, last: Day? = none }
@@ -153,7 +162,7 @@ test "every cell agrees with the model after every step" (terms: Terms, steps: L
   window = each(Window.all)
   var picker = Picker(terms.rules(window), months_shown: 2)
   var model = Model { terms, focus: terms.today }
-  expect picker.focus() == window.date(terms.today)
+  expect picker.focus() == window.date(terms.opening_day())
 
   // Coming back from a later month shows the one that the window begins in, and the next.
   _ = picker.press(:shift_page_down)
