@@ -55,10 +55,10 @@ Valid rules may still allow no range, and then every day is unavailable. For exa
 | `press(key)` | `:left` and `:right` move a day, `:up` and `:down` a week, and `:home` and `:end` to the ends of the week. `:page_up` and `:page_down` turn a month, and `:shift_page_up` and `:shift_page_down` a year. `:enter` clicks the focused day, and `:escape` gives up a started range |
 | `go_to(day)` | Focuses a day and shows its month |
 | `clear()` | Forgets the selection. Give it a button, since it's how someone without a keyboard takes back a first day |
-| `choose(range)` | Sets a typed or saved range, or fails with the reason that it isn't allowed |
-| `set_rules(rules)` | Takes new rules, as after midnight or someone else's booking. If they rule out the selection, it clears it and returns the reason. If they're invalid, it fails with `InvalidRules`, and **the old rules and selection stay,** so stop taking choices |
+| `choose(range)` | Sets a typed or saved range, or fails with a `Fault` if it isn't allowed |
+| `set_rules(rules)` | Takes new rules, as after midnight or someone else's booking. If they rule out the selection, it clears all of it and returns a `Fault`. If they're invalid, it fails with `InvalidRules`, and **the old rules and selection stay,** so stop taking choices |
 
-A reason from `choose` or `set_rules` that says "this day" means the first or the last day of the range, and doesn't say which. It may not be the focused day, so show it beside the range.
+A `Fault` tells a form which field to mark. It has the `end` at fault (`:first` or `:last`), that end's `date` and the `reason`, and prints as "last day, 2027-07-10: this day is blocked". The first day is at fault if it wouldn't be offered as a start, even if that's only because it has no allowed end. So the last day is at fault only if another last day would do.
 
 ## What to draw
 `grids()` returns a `MonthGrid` for each shown month, with its `month`, the weekday `headings` and four to six `weeks` of seven places. A place is none outside the month, and otherwise a `Cell` with `date`, `is_today`, `is_focused`, `is_previewed`, `is_chosen`, `is_available()` and, when it's unavailable, a `reason`.

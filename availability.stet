@@ -2,6 +2,7 @@
 // days, however long the range is.
 import time { Date, DayNumber }
 import ./rules { InvalidRules, Reason, Rules, Weekday, falls_on, is_within, precedes }
+import ./selection { Fault, Selection }
 
 // `blocked` has the rules' blocked days, in order.
 pub type Availability { pub readonly rules: Rules, blocked: List<DayNumber> }
@@ -20,6 +21,25 @@ pub fn Availability.new(take rules: Rules) -> Availability fails InvalidRules {
   if rules.mistake() is some(mistake) { fail mistake }
   blocked = rules.blocked.map(day => day.day_number()).sorted()
   Availability { rules, blocked }
+}
+
+// Returns what's wrong with a selection, or none if it's allowed.
+pub fn Availability.fault(self, selection: Selection) -> Fault? {
+  claim (result is none) == selection.is_allowed_by(@rules)
+  claim if result is some(fault) { selection.is_ruled_out_for(fault, @rules) }
+
+  match selection {
+    :nothing => none
+    :started(first) => @start_fault(first)
+    :finished(range) => {
+      reason = try @range_refusal(range.first, range.last)
+      @start_fault(range.first) else Fault { end: :last, date: range.last, reason }
+    }
+  }
+}
+
+fn Availability.start_fault(self, first: Date) -> Fault? {
+  Fault { end: :first, date: first, reason: try @start_refusal(first) }
 }
 
 // Returns why this day isn't offered as a first day, or none if it is.

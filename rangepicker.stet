@@ -20,6 +20,8 @@ pub type InvalidRules = rules.InvalidRules
 pub type Reason = rules.Reason
 pub type DateRange = selection.DateRange
 pub type Selection = selection.Selection
+pub type RangeEnd = selection.RangeEnd
+pub type Fault = selection.Fault
 pub type MonthCount = view.MonthCount
 pub type Cell = grid.Cell
 pub type MonthGrid = grid.MonthGrid
@@ -321,22 +323,24 @@ pub fn Picker.press(edit self, key: Key) -> Outcome? {
 }
 
 // Chooses a whole range at once, such as one that was typed or saved, and focuses its first day.
-pub fn Picker.choose(edit self, range: DateRange) fails Reason {
+pub fn Picker.choose(edit self, range: DateRange) fails Fault {
   claim succeeds == (old self).rules().allows(range.first, range.last)
   claim @rules() == (old self).rules()
-  claim if fails Reason(reason) { @rules().explains_range(reason, range.first, range.last) }
-  claim if fails Reason(reason) { @rules().leads_for_range(reason, range.first, range.last) }
+  claim if fails Fault(fault) { Selection.finished(range).is_ruled_out_for(fault, @rules()) }
   claim if succeeds { @selection == :finished(range) } else { identical(self, old self) }
   claim if succeeds { @view.has_moved_to(range.first, old @view) }
 
-  if @availability.range_refusal(range.first, range.last) is some(reason) { fail reason }
+  // Nobody is sent looking for another last day when there isn't one.
+  claim if fails Fault(fault) and fault.end is :last { range.has_other_end(@rules()) }
+
+  if @availability.fault(:finished(range)) is some(fault) { fail fault }
   @selection = :finished(range)
   @go_to(range.first)
 }
 
 // Replaces the rules, as when midnight passes or someone else books a day. If they no longer allow
-// the selection, it's cleared, and the result says why.
-pub fn Picker.set_rules(edit self, take rules: Rules) -> Reason? fails InvalidRules {
+// the selection, it's cleared, and the result says which end is at fault, and why.
+pub fn Picker.set_rules(edit self, take rules: Rules) -> Fault? fails InvalidRules {
   claim succeeds == (old rules).is_valid()
   claim if fails InvalidRules(mistake) { (old rules).has_mistake(mistake) }
   claim if fails { identical(self, old self) }
@@ -347,20 +351,20 @@ pub fn Picker.set_rules(edit self, take rules: Rules) -> Reason? fails InvalidRu
       and @selection == if result is none { old @selection } else { :nothing }
   }
 
-  claim if succeeds and result is some(reason) {
-    (old @selection).is_ruled_out_for(reason, old rules)
+  claim if succeeds and result is some(fault) {
+    (old @selection).is_ruled_out_for(fault, old rules)
+  }
+
+  // Nobody is sent looking for another last day when there isn't one.
+  claim if succeeds and result is some(fault) and fault.end is :last {
+    old @selection is :finished(range) and range.has_other_end(old rules)
   }
 
   availability = Availability(rules)
-  reason = match @selection {
-    :nothing => none
-    :started(first) => availability.start_refusal(first)
-    :finished(range) => availability.range_refusal(range.first, range.last)
-  }
-
-  if reason is not none { @clear() }
+  fault = availability.fault(@selection)
+  if fault is not none { @clear() }
   @availability = availability
-  reason
+  fault
 }
 
 pub fn Picker.clear(edit self) {

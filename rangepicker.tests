@@ -4,6 +4,13 @@ fn july_range(first: Int, last: Int) -> DateRange {
   DateRange { first: july(first), last: july(last) }
 }
 
+fn first_fault(day: Int, reason: Reason) -> Fault { Fault { end: :first, date: july(day), reason } }
+
+fn last_fault(day: Int, reason: Reason) -> Fault { Fault { end: :last, date: july(day), reason } }
+
+// July 8 and 9 are free, but too close to the 10th to start a range.
+fn three_days_or_more() -> Rules { Rules { ..rental(), blocked: [july(10)], min_days: 3 } }
+
 test "two clicks choose a range, and a third starts another" {
   var picker = Picker(rental())
   expect picker.click(july(5)) == :started(july(5))
@@ -260,36 +267,76 @@ test "the soonest end can be found when it's months away" {
 test "a saved range is held to the same rules as a clicked one" {
   var picker = Picker(Rules { ..rental(), blocked: [july(10)] })
   picker.choose(july_range(5, 8))
-  expect picker.choose(july_range(8, 12)) fails :crosses_blocked(july(10))
-  expect picker.choose(july_range(8, 5)) fails :before_start
+  expect picker.choose_fault(july_range(8, 12)) == last_fault(12, :crosses_blocked(july(10)))
+  expect picker.choose_fault(july_range(8, 5)) == last_fault(5, :before_start)
   expect picker.range() == july_range(5, 8) and picker.focus() == july(5)
 }
 
-fn Picker.choose_refusal(edit self, range: DateRange) -> Reason? {
-  @choose(range) catch reason { return reason }
+fn Picker.choose_fault(edit self, range: DateRange) -> Fault? {
+  @choose(range) catch fault { return fault }
   none
+}
+
+fn in_words(fault: Fault?) -> Text { fault.map(found => "{found}") else "no fault" }
+
+fn choosing(first: Int, last: Int) -> Text {
+  var picker = Picker(three_days_or_more())
+  in_words(picker.choose_fault(july_range(first, last)))
+}
+
+test choosing {
+  10, 14 => "first day, 2027-07-10: this day is blocked"
+  5, 10  => "last day, 2027-07-10: this day is blocked"
+  5, 12  => "last day, 2027-07-12: the range would include 2027-07-10, which is blocked"
+  9, 12  => "first day, 2027-07-09: no allowed range starts on this day"
+  15, 12 => "last day, 2027-07-12: this day is before the first day"
+  9, 5   => "first day, 2027-07-09: no allowed range starts on this day"
+  10, 10 => "first day, 2027-07-10: this day is blocked"
+  5, 5   => "last day, 2027-07-05: a range has to be at least 3 days long"
+}
+
+test "a fault doesn't depend on a first day that's waiting" {
+  var picker = Picker(three_days_or_more())
+  _ = picker.click(july(5))
+  expect picker.choose_fault(july_range(9, 12)) == first_fault(9, :no_possible_end)
+  expect picker.choose_fault(july_range(15, 16)) == last_fault(16, :too_short(3))
+  expect picker.selection == :started(july(5))
+}
+
+test "a dropped range is told which end a booking has ruled out" {
+  (booked, words) = each(
+    (5, "first day, 2027-07-05: this day is blocked"),
+    (8, "last day, 2027-07-08: this day is blocked"),
+    (7, "first day, 2027-07-05: no allowed range starts on this day"),
+  )
+
+  var picker = Picker(three_days_or_more())
+  picker.choose(july_range(5, 8))
+  changed = Rules { ..three_days_or_more(), blocked: [july(10), july(booked)] }
+  expect in_words(picker.set_rules(changed)) == words
+  expect picker.selection == :nothing
 }
 
 test "a saved range and a dropped one are told which rule they break" {
   // July 5 to 8 is Monday to Thursday.
-  (changed, reason) = each(
-    (Rules { ..rental(), today: july(6) }, Reason.in_the_past),
-    (Rules { today: july(7), period: :past }, Reason.in_the_future),
-    (Rules { ..rental(), earliest: july(6) }, Reason.too_early),
-    (Rules { ..rental(), latest: july(7) }, Reason.too_late),
-    (Rules { ..rental(), blocked: [july(5)] }, Reason.blocked),
-    (Rules { ..rental(), blocked: [july(8)] }, Reason.blocked),
-    (Rules { ..rental(), start_weekdays: [:thursday] }, Reason.not_a_start_weekday),
-    (Rules { ..rental(), blocked: [july(6)] }, Reason.crosses_blocked(july(6))),
-    (Rules { ..rental(), min_days: 5 }, Reason.too_short(5)),
-    (Rules { ..rental(), max_days: 3 }, Reason.too_long(3)),
-    (Rules { ..rental(), end_weekdays: [:monday] }, Reason.not_an_end_weekday),
+  (changed, fault) = each(
+    (Rules { ..rental(), today: july(6) }, first_fault(5, :in_the_past)),
+    (Rules { today: july(7), period: :past }, last_fault(8, :in_the_future)),
+    (Rules { ..rental(), earliest: july(6) }, first_fault(5, :too_early)),
+    (Rules { ..rental(), latest: july(7) }, last_fault(8, :too_late)),
+    (Rules { ..rental(), blocked: [july(5)] }, first_fault(5, :blocked)),
+    (Rules { ..rental(), blocked: [july(8)] }, last_fault(8, :blocked)),
+    (Rules { ..rental(), start_weekdays: [:thursday] }, first_fault(5, :not_a_start_weekday)),
+    (Rules { ..rental(), blocked: [july(6)] }, last_fault(8, :crosses_blocked(july(6)))),
+    (Rules { ..rental(), min_days: 5 }, last_fault(8, :too_short(5))),
+    (Rules { ..rental(), max_days: 3 }, last_fault(8, :too_long(3))),
+    (Rules { ..rental(), end_weekdays: [:monday] }, last_fault(8, :not_an_end_weekday)),
   )
 
   var picker = Picker(rental())
   picker.choose(july_range(5, 8))
-  expect picker.set_rules(changed) == reason
-  expect picker.choose_refusal(july_range(5, 8)) == reason
+  expect picker.set_rules(changed) == fault
+  expect picker.choose_fault(july_range(5, 8)) == fault
 }
 
 test "a finished range is dropped if someone else books a day in it" {
@@ -297,7 +344,8 @@ test "a finished range is dropped if someone else books a day in it" {
   picker.choose(july_range(5, 8))
   expect picker.set_rules(Rules { ..rental(), blocked: [july(9)] }) is none
   expect picker.range() == july_range(5, 8)
-  expect picker.set_rules(Rules { ..rental(), blocked: [july(7)] }) == :crosses_blocked(july(7))
+  expect picker.set_rules(Rules { ..rental(), blocked: [july(7)] })
+    == last_fault(8, :crosses_blocked(july(7)))
   expect picker.selection == :nothing
 }
 
@@ -309,7 +357,7 @@ test "a first day is dropped if it loses its last possible end, or midnight pass
     (Rules { ..picker.rules(), today: july(2) }, Reason.in_the_past),
   )
 
-  expect picker.set_rules(changed) == reason
+  expect picker.set_rules(changed) == first_fault(1, reason)
   expect picker.selection == :nothing
 }
 
@@ -347,7 +395,7 @@ test "the rules for a season's last day replace the old ones, and drop the selec
     _ = picker.click(last_day)
   }
 
-  expect picker.set_rules(season_over()) == :too_early
+  expect in_words(picker.set_rules(season_over())) == "first day, 2027-09-30: this day is too early"
   expect picker.rules() == season_over() and picker.selection == :nothing
 }
 

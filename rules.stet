@@ -66,9 +66,7 @@ internal fn Rules.mistake(self) -> InvalidRules? {
   none
 }
 
-// Why a day is unavailable. If several reasons apply, the first by `Reason.position` is given. A
-// whole range is refused for a fault of its first day itself, if there is one, and otherwise as its
-// last day is.
+// Why a day is unavailable. If several reasons apply, the first by `Reason.position` is given.
 pub type Reason =
   | in_the_past
   | in_the_future

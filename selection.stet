@@ -1,4 +1,4 @@
-// How far someone has got in choosing a range.
+// How far someone has got in choosing a range, and what can be wrong with their choice.
 import time { Date }
 import ./rules { Reason, Rules, is_within, length }
 
@@ -37,6 +37,15 @@ pub fn Selection.has(self, day: Date) -> Bool {
   }
 }
 
+pub type RangeEnd = first | last
+
+// Why a range was refused or a selection was dropped, and which of its ends has to change.
+pub data Fault { end: RangeEnd, date: Date, reason: Reason }
+
+Fault is Shown {
+  fn text(self) -> Text { "{@end.name} day, {@date}: {@reason}" }
+}
+
 pub spec fn Selection.is_allowed_by(self, rules: Rules) -> Bool {
   match self {
     :nothing => true
@@ -45,12 +54,34 @@ pub spec fn Selection.is_allowed_by(self, rules: Rules) -> Bool {
   }
 }
 
-// Whether a reason for dropping the selection under these rules is true, and the first that is.
-pub spec fn Selection.is_ruled_out_for(self, reason: Reason, rules: Rules) -> Bool {
+// Whether a fault names the right end of the selection, with the first reason that's true of it.
+pub spec fn Selection.is_ruled_out_for(self, fault: Fault, rules: Rules) -> Bool {
   match self {
     :nothing => false
-    :started(first) => rules.explains_start(reason, first) and rules.leads_at_start(reason, first)
-    :finished(range) => rules.explains_range(reason, range.first, range.last)
-      and rules.leads_for_range(reason, range.first, range.last)
+    :started(first) => fault.blames_first(first, rules)
+    :finished(range) => if rules.has_end(range.first) {
+      fault.blames_last(range, rules)
+    } else {
+      fault.blames_first(range.first, rules)
+    }
   }
+}
+
+pub spec fn Fault.blames_first(self, first: Date, rules: Rules) -> Bool {
+  @end is :first
+    and @date == first
+    and rules.explains_start(@reason, first)
+    and rules.leads_at_start(@reason, first)
+}
+
+pub spec fn Fault.blames_last(self, range: DateRange, rules: Rules) -> Bool {
+  @end is :last
+    and @date == range.last
+    and rules.explains_end(@reason, range.first, range.last)
+    and rules.leads_at_end(@reason, range.first, range.last)
+}
+
+// Whether changing just the last day could give an allowed range.
+pub spec fn DateRange.has_other_end(self, rules: Rules) -> Bool {
+  any other: Date { other != @last and rules.allows(@first, other) }
 }

@@ -1,6 +1,6 @@
 // Compares the picker with a slow model that tries every range. The model knows a day only as its
 // number in a window of 31 days, and does no date arithmetic of the package's or of std's.
-import rangepicker { DateRange, Period, Picker, Rules, Selection, Weekday }
+import rangepicker { DateRange, Fault, Period, Picker, RangeEnd, Rules, Selection, Weekday }
 import time { Date }
 
 type Day = Int where 1 <= it <= 31
@@ -88,6 +88,13 @@ fn Terms.can_start(self, first: Day) -> Bool {
   false
 }
 
+// Returns the end at fault and its day. There's no last day while a first one is waiting.
+fn Terms.fault(self, first: Day, last: Day?) -> (RangeEnd, Day)? {
+  if not @can_start(first) { return (:first, first) }
+  if last is some(day) and not @allows(first, day) { return (:last, day) }
+  none
+}
+
 fn Terms.opening_day(self) -> Day {
   if @latest() < @earliest() { @today } else { @today.clamp(@earliest(), @latest()) }
 }
@@ -118,11 +125,31 @@ fn Model.clear(edit self) {
   @last = none
 }
 
-fn Model.change_terms(edit self, terms: Terms) {
+fn Model.choose(edit self, first: Day, last: Day) -> (RangeEnd, Day)? {
+  fault = @terms.fault(first, last)
+  if fault is none { self = Model { terms: @terms, focus: first, first, last } }
+  fault
+}
+
+fn Model.change_terms(edit self, terms: Terms) -> (RangeEnd, Day)? {
   @terms = terms
-  first = @first else return
-  holds = if @last is some(last) { terms.allows(first, last) } else { terms.can_start(first) }
-  if not holds { @clear() }
+  fault = terms.fault(try @first, @last)
+  if fault is not none { @clear() }
+  fault
+}
+
+fn choose_fault(edit picker: Picker, range: DateRange) -> Fault? {
+  picker.choose(range) catch fault { return fault }
+  none
+}
+
+fn expect_same_fault(found: Fault?, expected: (RangeEnd, Day)?, rules: Rules, window: Window) {
+  expect found.map(fault => (fault.end, fault.date))
+    == expected.map(((end, day)) => (end, window.date(day)))
+
+  if found is some(fault) and fault.end is :first {
+    expect Picker(rules).cell(fault.date).reason == fault.reason
+  }
 }
 
 fn expect_same_cells(picker: Picker, model: Model, window: Window) {
@@ -156,7 +183,14 @@ fn expect_same_cells(picker: Picker, model: Model, window: Window) {
 }
 
 // Most days are unavailable under most terms, so `click_available` picks among those that aren't.
-type Step = click(Day) | click_available(u8) | hover(Day) | enter | escape | change_terms(Terms)
+type Step =
+  | click(Day)
+  | click_available(u8)
+  | hover(Day)
+  | enter
+  | escape
+  | choose(Day, Day)
+  | change_terms(Terms)
 
 test "every cell agrees with the model after every step" (terms: Terms, steps: List<Step>) {
   window = each(Window.all)
@@ -194,9 +228,14 @@ test "every cell agrees with the model after every step" (terms: Terms, steps: L
         _ = picker.press(:escape)
         if model.last is none { model.clear() }
       }
+      :choose(first, last) => {
+        range = DateRange { first: window.date(first), last: window.date(last) }
+        fault = choose_fault(edit picker, range)
+        expect_same_fault(fault, model.choose(first, last), picker.rules(), window)
+      }
       :change_terms(changed) => {
-        _ = picker.set_rules(changed.rules(window))
-        model.change_terms(changed)
+        fault = picker.set_rules(changed.rules(window))
+        expect_same_fault(fault, model.change_terms(changed), picker.rules(), window)
       }
     }
 
