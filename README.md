@@ -50,11 +50,11 @@ Valid rules may still allow no range, and then every day is unavailable. For exa
 ## Events
 | Call | What it does |
 |-|-|
-| `click(day)` | Chooses the first day, and then the last. Another click starts a new range. It returns `:started(day)`, `:finished(range)` or `:refused(reason)` |
+| `click(day)` | Chooses the first day, and then the last. Another click starts a new range, and so does one before a first day that's waiting. It returns `:started(day)`, `:finished(range)` or `:refused(reason)` |
 | `hover(day)` | Moves the focus. Once there's a first day, the range up to the focus is previewed if it's allowed |
 | `press(key)` | `:left` and `:right` move a day, `:up` and `:down` a week, and `:home` and `:end` to the ends of the week. `:page_up` and `:page_down` turn a month, and `:shift_page_up` and `:shift_page_down` a year. `:enter` clicks the focused day, and `:escape` gives up a started range |
 | `go_to(day)` | Focuses a day and shows its month |
-| `clear()` | Forgets the selection. Give it a button, since it's how someone without a keyboard takes back a first day |
+| `clear()` | Forgets the selection. Give it a button, since it's how someone without a keyboard takes back a first day to start on a later one |
 | `choose(range)` | Sets a typed or saved range, or fails with a `Fault` if it isn't allowed |
 | `set_rules(rules)` | Takes new rules, as after midnight or someone else's booking. If they rule out the selection, it clears all of it and returns a `Fault`. If they're invalid, it fails with `InvalidRules`, and **the old rules and selection stay,** so stop taking choices |
 
@@ -63,7 +63,7 @@ A `Fault` tells a form which field to mark. It has the `end` at fault (`:first` 
 ## What to draw
 `grids()` returns a `MonthGrid` for each shown month, with its `month`, the weekday `headings` and four to six `weeks` of seven places. A place is none outside the month, and otherwise a `Cell` with `date`, `is_today`, `is_focused`, `is_previewed`, `is_chosen`, `is_available()` and, when it's unavailable, a `reason`.
 
-Available means that the next click on it would be accepted. So a chosen day can be unavailable, as the first day is when one day is too short. A `Reason` prints as English, or you can match its cases, which are in rules.stet, to word it yourself.
+Available means that the next click on it would be accepted. While a first day waits, the days before it are judged as first days, and the rest as last days. So a chosen day can be unavailable, as the first day is when one day is too short. A `Reason` prints as English, or you can match its cases, which are in rules.stet, to word it yourself.
 
 You can also read `selection`, `range()`, `preview()`, `focus()`, `months()`, `cell(day)` and `refusal(day)`. If the minimum is long, `soonest_end()` says where the available last days begin.
 

@@ -140,8 +140,8 @@ pub fn Picker.preview(self) -> DateRange? {
       none
     }
 
-  :started(first) = @selection else return none
-  if @refusal(@focus()) is none { DateRange { first, last: @focus() } } else { none }
+  range = try @selection.ending_on(@focus())
+  if @refusal(@focus()) is none { range } else { none }
 }
 
 // Returns the first day that can finish a started range. With a long minimum, it may be some pages
@@ -171,7 +171,7 @@ pub fn Picker.range(self) -> DateRange? {
 
 // Returns why a click on this day would be refused, or none if the day is available.
 pub fn Picker.refusal(self, day: Date) -> Reason? {
-  claim if @selection is :started(first) {
+  claim if @selection is :started(first) and not precedes(day, first) {
     (result is none) == @rules().allows(first, day)
       and if result is some(reason) { @rules().explains_end(reason, first, day) }
   } else {
@@ -180,16 +180,17 @@ pub fn Picker.refusal(self, day: Date) -> Reason? {
   }
 
   claim if result is some(reason) {
-    if @selection is :started(first) {
+    if @selection is :started(first) and not precedes(day, first) {
       @rules().leads_at_end(reason, first, day)
     } else {
       @rules().leads_at_start(reason, day)
     }
   }
 
-  match @selection {
-    :started(first) => @availability.range_refusal(first, day)
-    :nothing | :finished(_) => @availability.start_refusal(day)
+  if @selection.ending_on(day) is some(range) {
+    @availability.range_refusal(range.first, range.last)
+  } else {
+    @availability.start_refusal(day)
   }
 }
 
@@ -250,16 +251,19 @@ pub fn Picker.grid(self, month: YearMonth) -> MonthGrid {
   MonthGrid { month, headings: layout.headings(@week_start), weeks }
 }
 
-// Chooses the last day if there's a first one waiting for it, and otherwise starts a new range.
-// The day gets the focus even if it's refused.
+// Chooses the last day if a first one is waiting and this day isn't before it, and otherwise starts
+// a new range. The day gets the focus even if it's refused.
 pub fn Picker.click(edit self, day: Date) -> Outcome {
   claim @focus() == day and @rules() == (old self).rules()
   claim @has_clicked(day, result, old self)
 
+  // A click finishes a range whenever it can, and never finishes one that isn't allowed.
+  claim (result is :finished(_))
+    == (old @selection is :started(first) and @rules().allows(first, day))
+
   @go_to(day)
   if @refusal(day) is some(reason) { return :refused(reason) }
-  if @selection is :started(first) {
-    range = DateRange { first, last: day }
+  if @selection.ending_on(day) is some(range) {
     @selection = :finished(range)
     return :finished(range)
   }
@@ -273,7 +277,7 @@ spec fn Picker.has_clicked(self, day: Date, outcome: Outcome, before: Picker) ->
   @view.has_moved_to(day, before.view)
     and if before.refusal(day) is some(reason) {
       outcome == :refused(reason) and @selection == before.selection
-    } else if before.selection is :started(first) {
+    } else if before.selection is :started(first) and not precedes(day, first) {
       outcome == :finished(DateRange { first, last: day })
         and @selection == :finished(DateRange { first, last: day })
     } else {

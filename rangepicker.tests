@@ -37,7 +37,7 @@ test "a refused click leaves the selection as it was" {
   expect picker.selection == :nothing
 
   _ = picker.click(july(5))
-  expect picker.click(july(4)) == :refused(:before_start)
+  expect picker.click(date("2027-06-30")) == :refused(:in_the_past)
   expect picker.click(july(11)) == :refused(:crosses_blocked(july(10)))
   expect picker.selection == :started(july(5))
 
@@ -46,11 +46,56 @@ test "a refused click leaves the selection as it was" {
   expect picker.range() == july_range(5, 9)
 }
 
-test "clearing makes the earlier days available again" {
-  var picker = Picker(rental())
+test "clearing makes every start available again" {
+  var picker = Picker(three_days_or_more())
   _ = picker.click(july(5))
+  expect picker.refusal(july(11)) == :crosses_blocked(july(10))
   picker.clear()
-  expect picker.selection == :nothing and picker.refusal(july(4)) is none
+  expect picker.selection == :nothing and picker.refusal(july(each(4, 11))) is none
+}
+
+test "the days before a first day are judged as starts, and the rest as ends" {
+  var picker = Picker(three_days_or_more())
+  _ = picker.click(july(15))
+  expect picker.cell(date("2027-06-30")).reason == :in_the_past
+  expect picker.cell(july(5)).is_available()
+  expect picker.cell(july(9)).reason == :no_possible_end
+  expect picker.cell(july(10)).reason == :blocked
+  expect picker.cell(july(14)).is_available()
+  expect picker.cell(july(each(15, 16))).reason == :too_short(3)
+  expect picker.cell(july(17)).is_available()
+}
+
+test "an earlier click begins again, if a range can start there" {
+  var picker = Picker(three_days_or_more())
+  _ = picker.click(july(15))
+  picker.hover(july(5))
+  expect picker.preview() is none and picker.days_where(cell => cell.is_previewed) == []
+
+  expect picker.click(july(9)) == :refused(:no_possible_end)
+  expect picker.selection == :started(july(15))
+
+  expect picker.click(july(5)) == :started(july(5))
+  expect picker.days_where(cell => cell.is_chosen) == [5]
+  expect picker.soonest_end() == july(7)
+  expect picker.click(july(8)) == :finished(july_range(5, 8))
+}
+
+test "an earlier day needs a start weekday, and Enter begins again there" {
+  var picker =
+    Picker(Rules { ..three_days_or_more(), start_weekdays: [:saturday], end_weekdays: [:friday] })
+  _ = picker.click(july(24))
+  expect picker.cell(july(23)).reason == :not_a_start_weekday
+  _ = picker.press(:up)
+  expect picker.press(:enter) == :started(july(17))
+  expect picker.click(july(23)) == :finished(july_range(17, 23))
+}
+
+test "a backward range can't be chosen, even from a first day that's waiting" {
+  var picker = Picker(three_days_or_more())
+  _ = picker.click(july(15))
+  expect picker.choose_fault(july_range(15, 12)) == last_fault(12, :before_start)
+  expect picker.selection == :started(july(15))
 }
 
 fn Picker.month_names(self) -> Text { @months().map(month => "{month}").join(" ") }

@@ -101,18 +101,19 @@ fn Terms.opening_day(self) -> Day {
 
 data Model { terms: Terms, focus: Day, first: Day? = none, last: Day? = none }
 
-fn Model.waiting_first(self) -> Day? {
-  if @last is none { @first } else { none }
+// Returns the first day that's waiting, if this day is judged as its last.
+fn Model.first_for(self, day: Day) -> Day? {
+  if @last is none and @first is some(first) and day >= first { first } else { none }
 }
 
 fn Model.is_available(self, day: Day) -> Bool {
-  if @waiting_first() is some(first) { @terms.allows(first, day) } else { @terms.can_start(day) }
+  if @first_for(day) is some(first) { @terms.allows(first, day) } else { @terms.can_start(day) }
 }
 
 fn Model.click(edit self, day: Day) {
   @focus = day
   if not @is_available(day) { return }
-  if @waiting_first() is none {
+  if @first_for(day) is none {
     @first = day
     @last = none
   } else {
@@ -176,7 +177,7 @@ fn expect_same_cells(picker: Picker, model: Model, window: Window) {
     expect cell.is_chosen
       == (model.first is some(first) and first <= day <= (model.last else first))
     expect cell.is_previewed
-      == (model.waiting_first() is some(first)
+      == (model.first_for(model.focus) is some(first)
         and model.is_available(model.focus)
         and first <= day <= model.focus)
   }
