@@ -86,5 +86,5 @@ Only tested:
 - The defaults, such as all weekdays and no maximum. The proofs start from the values that the picker is given.
 - That each `Weekday` has the right name. The proofs know a weekday by its number.
 - That the proofs' definitions mean what SPEC.md does. A model that tries every range, with no date arithmetic, is compared with the cells inside one month, and across a month's end, a year's end and a leap day.
-- The largest input. A script checks all 120,000 months with 900,000 blocked days, in about a second.
+- The largest input. A script checks all 120,000 months with 900,000 blocked days, with and without a first day waiting, and the end at fault in a range from each day. It takes about five seconds.
 - The demo.
