@@ -39,7 +39,7 @@ pub fn Selection.has(self, day: Date) -> Bool {
 
 // Returns the range that this day would end, whether or not it's allowed. It's none if the day is
 // judged as a first day instead, as each day before a waiting first day is.
-pub fn Selection.ending_on(self, day: Date) -> DateRange? {
+internal fn Selection.ending_on(self, day: Date) -> DateRange? {
   if self is :started(first) and first <= day { DateRange { first, last: day } } else { none }
 }
 
