@@ -69,22 +69,24 @@ You can also read `selection`, `range()`, `preview()`, `focus()`, `months()`, `c
 
 ## What's proved
 These hold for any rules that the picker accepts, and for every date in the years 0 to 9999. `Rules.allows` in rules.stet defines an allowed range.
-- A day is available as a start exactly when some allowed end exists for it, and as an end exactly when it finishes an allowed range. `choose` accepts exactly the allowed ranges, and `soonest_end()` gives the earliest allowed end.
+- A day is available as a start exactly when some allowed end exists for it, and as an end exactly when it finishes an allowed range. A day is judged as an end just when a first day is waiting and the day isn't before it. `choose` accepts exactly the allowed ranges, and `soonest_end()` gives the earliest allowed end.
 - A finished range never includes a blocked day and keeps to all the current rules, and a first day always has an allowed end, after any events and changes of rules. `set_rules` clears a selection only if it has to.
-- A click is accepted exactly when its cell is available, and a refused one leaves the selection alone. Enter does just what a click on the focused day does.
-- The reason from a cell, a click, `choose` or `set_rules` is true. If several apply, it's the first in the order of `Reason.position` in rules.stet, and a range's first day comes before its last.
+- A click is accepted exactly when its cell is available, and a refused one leaves the selection alone. An accepted one finishes the range if its day is judged as an end, and otherwise makes it the first day. Enter does just what a click on the focused day does.
+- The reason from a cell, a click, `choose` or `set_rules` is true. If several apply, it's the first in the order of `Reason.position` in rules.stet.
+- A `Fault` names the first day exactly when that has no allowed end, and gives the date of the end that it names. If it names the last day, some other last day would do.
+- If `latest` is before `earliest`, no day is available and nothing stays chosen.
 - A cell is marked as today, focused, previewed or chosen exactly when it is, in any month. A blocked day is never available, previewed or chosen.
 - Each month's grid holds every one of its dates exactly once, under the right weekday. Its headings run in order from `week_start`, and it has no blank week.
 - The picker shows `months_shown` months in a row, and the focused day's month is always one of them. It opens where NOTES.md says, and each key, hover and click moves the focus and the months as this page and NOTES.md say.
-- Rules are refused as invalid in just the cases listed above, and the mistake that's named is one that they have. Apart from a `min_days` below 1, refused rules would have allowed no range.
+- Rules are refused as invalid in just the cases listed above, and the mistake that's named is one that they have. Apart from a `min_days` below 1, refused rules would have allowed no range. Valid rules stay valid, whatever becomes of `today`, `earliest`, `latest` and `blocked`.
 - No call panics, given arguments that fit their types.
 
 The proofs take std's date arithmetic as given. They're about the values that the package returns, and not about how you draw them, or about memory, or how soon a call ends, if at all. None of these rules is left to a check at run time.
 
 Only tested:
-- The English words of each `Reason` and `InvalidRules`, and how a range prints. The proofs stop at the case, such as `:in_the_past`.
+- The English words of each `Reason` and `InvalidRules`, and how a range and a `Fault` print. The proofs stop at the case, such as `:in_the_past`.
 - The defaults, such as all weekdays and no maximum. The proofs start from the values that the picker is given.
 - That each `Weekday` has the right name. The proofs know a weekday by its number.
-- That the proofs' definitions mean what SPEC.md does. A model that tries every range, with no date arithmetic, is compared with the cells inside one month, and across a month's end, a year's end and a leap day.
+- That the proofs' definitions mean what SPEC.md does. A model that tries every range, with no date arithmetic, is compared with the cells and the ends at fault inside one month, and across a month's end, a year's end and a leap day.
 - The largest input. A script checks all 120,000 months with 900,000 blocked days, with and without a first day waiting, and the end at fault in a range from each day. It takes about five seconds.
 - The demo.
