@@ -55,7 +55,7 @@ pub type Picker {
     range.first <= range.last
       and every day in @availability.rules.blocked { day < range.first or range.last < day }
   }
-  // Nothing stays chosen once a season is over.
+  // Nothing stays chosen once `earliest` has overtaken `latest`.
   claim if @availability.rules.has_crossed_limits() { @selection is :nothing }
   // No event changes the shape of the calendar.
   claim every pub method {
@@ -210,7 +210,7 @@ pub fn Picker.cell(self, day: Date) -> Cell {
     not result.is_available() and not result.is_previewed and not result.is_chosen
   }
 
-  // Nor does any day, once a season is over.
+  // Nor does any day, once `earliest` has overtaken `latest`.
   claim if @rules().has_crossed_limits() { not result.is_available() }
 
   Cell {
