@@ -1,10 +1,10 @@
 # Notes
 
 ## Open questions
-None.
+- May a year-round list of weekdays be empty if a season gives its own, as for a cottage that opens only in summer? The ticket doesn't say, so it's still invalid. Such a cottage can list a long season with empty lists first.
 
 ## What must always hold
-1. I'm offered a first day only if there's a last day that goes with it, and I never hold a first day that has no allowed end.
+1. I'm offered a first day exactly when there's a last day that goes with it, even one in another season, and I never hold a first day that has no allowed end.
 2. My finished range never includes a blocked day, and keeps to the other rules too, even if they change while I'm choosing.
 3. No allowed range is kept from me.
 4. A click does what the cell said that it would, and the reason that I'm given for an unavailable day, or for a range that's refused or dropped, is true.
@@ -13,6 +13,8 @@ None.
 7. The days that are marked as today, focused, previewed or chosen are just the ones that are, in every month.
 8. I'm told to change my last day only if some other last day would do.
 9. The passing of time never makes my rules invalid.
+10. My stay never takes a booked night, even if the booking comes in while I'm choosing.
+11. Rules without stay terms are written as they were before there were any, and give the same answers.
 
 ## Other rules
 - A picker opens on today, or on `earliest` or `latest` if today is outside them. If `latest` is before `earliest`, it opens on today. When several months are shown, the others come before that month for a `:past` period, and after it otherwise.
@@ -21,9 +23,14 @@ None.
 - Paging from the 31st to a shorter month lands on its last day, and the next page goes on from that day.
 - A key that would take the focus outside the years 0 to 9999 leaves it where it is.
 - The pointer and the keys share one focus, so a preview stays when the pointer leaves the calendar. Hovering never scrolls, and a hover on a day that isn't shown is ignored.
-- Of several reasons for a day, I'm given the first by `Reason.position` in rules.stet, and of several blocked days in a range, the earliest.
+- Of several reasons for a day, I'm given the first by `Reason.position` in rules.stet, and of several blocked days or booked nights in a range, the earliest. A booked night is named ahead of a blocked day that the range would cross, even an earlier one.
 - Rules with `latest` before `earliest` are valid, and allow no range. As new rules, they replace the old ones and drop any selection.
 - When `choose` refuses a range or `set_rules` drops a selection, I'm told the end at fault, its date and the reason. The first day is at fault exactly when it wouldn't be offered as a start, with the reason that its cell would give if nothing were chosen. Otherwise the last day is.
 - While a first day waits for its last, each day before it is judged as a first day, and previews nothing. If it's available, a click or Enter makes it the new first day.
 - When new rules rule out a finished range, all of it is dropped, even if only its last day is at fault.
 - New rules never move the focus.
+- With stay terms, a range is a stay, which takes the night of each of its days but the last. So it may end on the day that a booking begins, or begin on the day that one ends. A blocked day is closed even for a departure.
+- The limits in days apply beside the limits in nights, and no season loosens them. Limits in days and nights that leave no length between them are valid, and allow no stay.
+- A stay's minimum of nights and its start weekdays go by its arrival date, and its end weekdays by its departure date. Each comes from the last-listed season that covers the date and gives it, or else from the year-round rules.
+- A season with an empty list of weekdays, or a minimum above the maximum, is valid. A stay may still run through it.
+- A cell says whether its night and the night before are booked even if its day is past, blocked or outside the limits.
