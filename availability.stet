@@ -60,9 +60,10 @@ pub fn Availability.soonest_end(self, first: Date) -> Date? {
     if @rules.allows(first, last) { result is some(soonest) and not precedes(last, soonest) }
   }
 
-  // Only the minimum length and the weekday can be put right by ending later. So if the first day
-  // that meets those two is refused, every later one is as well.
-  shortest = try first.plus_days(@rules.min_days - 1)
+  // Only the minimum lengths and the weekday can be put right by ending later. So if the first day
+  // that meets those is refused, every later one is as well.
+  min_nights = @rules.stay_terms?.min_nights else 0
+  shortest = try first.plus_days(max(@rules.min_days - 1, min_nights))
   last = try next_on(shortest, @rules.end_weekdays)
   if @range_refusal(first, last) is none { last } else { none }
 }
@@ -81,7 +82,16 @@ pub fn Availability.range_refusal(self, first: Date, last: Date) -> Reason? {
   if @first_blocked(first, last) is some(day) { return :crosses_blocked(day) }
   if length < @rules.min_days { return :too_short(@rules.min_days) }
   if @rules.max_days is some(most) and length > most { return :too_long(most) }
+  if @nights_refusal(length - 1) is some(reason) { return reason }
   if not is_on(last, @rules.end_weekdays) { return :not_an_end_weekday }
+  none
+}
+
+// Returns why a stay can't be of this many nights.
+fn Availability.nights_refusal(self, nights: Int) -> Reason? {
+  terms = try @rules.stay_terms
+  if nights < terms.min_nights { return :too_few_nights(terms.min_nights) }
+  if terms.max_nights is some(most) and nights > most { return :too_many_nights(most) }
   none
 }
 

@@ -11,11 +11,13 @@ import ./grid
 import ./layout
 import ./rules { is_within, precedes }
 import ./selection
+import ./stay
 import ./view { View }
 
 pub type Rules = rules.Rules
 pub type Period = rules.Period
 pub type Weekday = rules.Weekday
+pub type StayTerms = stay.StayTerms
 pub type InvalidRules = rules.InvalidRules
 pub type Reason = rules.Reason
 pub type DateRange = selection.DateRange

@@ -1,5 +1,6 @@
 // What a caller asks of a range, and the reasons for which a day can be refused.
 import time { Date }
+import ./stay { StayTerms, night_count }
 
 // The numbers are those of `Date.weekday`.
 pub table Weekday | number: Int {
@@ -28,16 +29,20 @@ pub data Rules {
   max_days: Int? = none,
   start_weekdays: List<Weekday> = Weekday.all,
   end_weekdays: List<Weekday> = Weekday.all,
+  // With these, a range is a stay. The rules above apply to it as well.
+  stay_terms: StayTerms? = none,
 }
 
-// A minimum below 1 suggests that nights were counted, and each of the others would silently make
-// every day unavailable. `latest` before `earliest` isn't a mistake, since with a day's notice it
-// comes about by itself when a season ends.
+// A `min_days` below 1 suggests that nights were counted, and each of the next three would silently
+// make every day unavailable. `latest` before `earliest` isn't a mistake, since with a day's notice
+// it comes about by itself when a season ends.
 pub type InvalidRules =
   | min_days_below_one
   | max_days_below_min
   | no_start_weekdays
   | no_end_weekdays
+  | min_nights_below_one
+  | max_nights_below_min
 
 InvalidRules is Shown {
   fn text(self) -> Text {
@@ -46,6 +51,8 @@ InvalidRules is Shown {
       :max_days_below_min => "max_days is less than min_days"
       :no_start_weekdays => "start_weekdays is empty"
       :no_end_weekdays => "end_weekdays is empty"
+      :min_nights_below_one => "min_nights is less than 1"
+      :max_nights_below_min => "max_nights is less than min_nights"
     }
   }
 }
@@ -54,8 +61,9 @@ internal fn Rules.mistake(self) -> InvalidRules? {
   claim (result is none) == @is_valid()
   claim if result is some(mistake) { @has_mistake(mistake) }
 
-  // Apart from a minimum below 1, rules are refused only if nobody could choose a range under them.
-  claim if result is not none and @min_days >= 1 {
+  // Apart from a minimum below 1, rules without stay terms are refused only if nobody could choose
+  // a range under them.
+  claim if result is not none and @min_days >= 1 and @stay_terms is none {
     every first: Date { not @has_end(first) }
   }
 
@@ -63,7 +71,7 @@ internal fn Rules.mistake(self) -> InvalidRules? {
   if @max_days is some(most) and most < @min_days { return :max_days_below_min }
   if @start_weekdays.is_empty() { return :no_start_weekdays }
   if @end_weekdays.is_empty() { return :no_end_weekdays }
-  none
+  (try @stay_terms).mistake()
 }
 
 // Why a day is unavailable. If several reasons apply, the first by `Reason.position` is given.
@@ -79,6 +87,8 @@ pub type Reason =
   | crosses_blocked(Date)
   | too_short(min_days: Int)
   | too_long(max_days: Int)
+  | too_few_nights(min_nights: Int)
+  | too_many_nights(max_nights: Int)
   | not_an_end_weekday
 
 Reason is Shown {
@@ -95,6 +105,9 @@ Reason is Shown {
       :crosses_blocked(day) => "the range would include {day}, which is blocked"
       :too_short(days) => "a range has to be at least {days.with_noun("day", "days")} long"
       :too_long(days) => "a range can be at most {days.with_noun("day", "days")} long"
+      :too_few_nights(least) =>
+        "a stay has to be at least {least.with_noun("night", "nights")} long"
+      :too_many_nights(most) => "a stay can be at most {most.with_noun("night", "nights")} long"
       :not_an_end_weekday => "a range can't end on this weekday"
     }
   }
@@ -112,6 +125,7 @@ pub spec fn Rules.has_mistake(self, mistake: InvalidRules) -> Bool {
     :max_days_below_min => @max_days is some(most) and most < @min_days
     :no_start_weekdays => @start_weekdays.size == 0
     :no_end_weekdays => @end_weekdays.size == 0
+    else => @stay_terms is some(terms) and terms.has_mistake(mistake)
   }
 }
 
@@ -120,6 +134,7 @@ pub proof fn dates_never_make_rules_invalid(rules: Rules, later: Rules) {
   require rules.is_valid()
   require later.min_days == rules.min_days and later.max_days == rules.max_days
   require later.start_weekdays == rules.start_weekdays and later.end_weekdays == rules.end_weekdays
+  require later.stay_terms == rules.stay_terms
 
   claim later.is_valid()
 }
@@ -133,6 +148,7 @@ pub spec fn Rules.allows(self, first: Date, last: Date) -> Bool {
     and falls_on(first, @start_weekdays)
     and falls_on(last, @end_weekdays)
     and every day in @blocked { not is_within(day, first, last) }
+    and (if @stay_terms is some(terms) { terms.allows(first, last) })
 }
 
 pub spec fn Rules.has_end(self, first: Date) -> Bool {
@@ -155,6 +171,11 @@ pub spec fn Rules.explains_end(self, reason: Reason, first: Date, last: Date) ->
     :crosses_blocked(day) => @blocked.has(day) and precedes(first, day) and precedes(day, last)
     :too_short(least) => least == @min_days and length(first, last) < least
     :too_long(most) => @max_days == some(most) and length(first, last) > most
+    :too_few_nights(least) =>
+      @stay_terms is some(terms) and least == terms.min_nights and night_count(first, last) < least
+    :too_many_nights(most) => @stay_terms is some(terms)
+      and terms.max_nights == some(most)
+      and night_count(first, last) > most
     :not_an_end_weekday => not falls_on(last, @end_weekdays)
     else => @explains_day(reason, last)
   }
@@ -222,7 +243,9 @@ pub spec fn Reason.position(self) -> Int {
     :crosses_blocked(_) => 9
     :too_short(_) => 10
     :too_long(_) => 11
-    :not_an_end_weekday => 12
+    :too_few_nights(_) => 12
+    :too_many_nights(_) => 13
+    :not_an_end_weekday => 14
   }
 }
 

@@ -17,14 +17,20 @@ test reason_in_words {
   :too_short(3)              => "a range has to be at least 3 days long"
   :too_long(1)               => "a range can be at most 1 day long"
   :too_long(14)              => "a range can be at most 14 days long"
+  :too_few_nights(1)         => "a stay has to be at least 1 night long"
+  :too_few_nights(7)         => "a stay has to be at least 7 nights long"
+  :too_many_nights(1)        => "a stay can be at most 1 night long"
+  :too_many_nights(14)       => "a stay can be at most 14 nights long"
   :not_an_end_weekday        => "a range can't end on this weekday"
 }
 
 fn mistake_in_words(mistake: InvalidRules) -> Text { "{mistake}" }
 
 test mistake_in_words {
-  :min_days_below_one => "min_days is less than 1"
-  :max_days_below_min => "max_days is less than min_days"
-  :no_start_weekdays  => "start_weekdays is empty"
-  :no_end_weekdays    => "end_weekdays is empty"
+  :min_days_below_one   => "min_days is less than 1"
+  :max_days_below_min   => "max_days is less than min_days"
+  :no_start_weekdays    => "start_weekdays is empty"
+  :no_end_weekdays      => "end_weekdays is empty"
+  :min_nights_below_one => "min_nights is less than 1"
+  :max_nights_below_min => "max_nights is less than min_nights"
 }

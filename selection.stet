@@ -1,6 +1,7 @@
 // How far someone has got in choosing a range, and what can be wrong with their choice.
 import time { Date }
 import ./rules { Reason, Rules, is_within, length }
+import ./stay { night_count }
 
 // Both ends are included.
 pub data DateRange { first: Date, last: Date }
@@ -13,6 +14,13 @@ pub fn DateRange.days(self) -> Int {
   claim result == length(@first, @last)
 
   time.days_between(@first, @last) + 1
+}
+
+// A stay takes the night of each of its days but the last.
+pub fn DateRange.nights(self) -> Int {
+  claim result == night_count(@first, @last)
+
+  time.days_between(@first, @last)
 }
 
 pub fn DateRange.has(self, day: Date) -> Bool {

@@ -1,6 +1,8 @@
 // Compares the picker with a slow model that tries every range. The model knows a day only as its
 // number in a window of 31 days, and does no date arithmetic of the package's or of std's.
-import rangepicker { DateRange, Fault, Period, Picker, RangeEnd, Rules, Selection, Weekday }
+import rangepicker {
+  DateRange, Fault, Period, Picker, RangeEnd, Rules, Selection, StayTerms, Weekday,
+}
 import time { Date }
 
 type Day = Int where 1 <= it <= 31
@@ -27,6 +29,26 @@ fn Window.date(self, day: Day) -> Date {
   date else panic("the window has that day")
 }
 
+type Nights = Int where 1 <= it <= 8
+
+// `lengths` is how many different numbers of nights are allowed.
+data Letting { min_nights: Nights, lengths: Length? }
+
+fn Letting.stay_terms(self) -> StayTerms {
+  StayTerms {
+    min_nights: @min_nights,
+    max_nights: @lengths.map(lengths => @min_nights + lengths - 1),
+  }
+}
+
+fn Letting.allows(self, arrival: Day, departure: Day) -> Bool {
+  var nights = 0
+  for _ in arrival..departure { nights += 1 }
+
+  nights >= @min_nights
+    and (if @lengths is some(lengths) { nights < @min_nights + lengths } else { true })
+}
+
 data Terms {
   today: Day,
   period: Period,
@@ -36,6 +58,7 @@ data Terms {
   lengths: Length?,  // How many different lengths are allowed.
   no_start_on: ClosedWeekdays,
   no_end_on: ClosedWeekdays,
+  letting: Letting?,
 }
 
 fn Terms.earliest(self) -> Day { @limits.map(limits => limits.0) else 1 }
@@ -53,6 +76,7 @@ fn Terms.rules(self, window: Window) -> Rules {
     max_days: @lengths.map(lengths => @min_days + lengths - 1),
     start_weekdays: Weekday.all.filter(weekday => not @no_start_on.has(weekday)),
     end_weekdays: Weekday.all.filter(weekday => not @no_end_on.has(weekday)),
+    stay_terms: @letting.map(letting => letting.stay_terms()),
   }
 }
 
@@ -78,6 +102,7 @@ fn Terms.allows(self, first: Day, last: Day) -> Bool {
     and (if @lengths is some(lengths) { length < @min_days + lengths } else { true })
     and not @no_start_on.has(first_week[(first - 1) % 7])
     and not @no_end_on.has(first_week[(last - 1) % 7])
+    and (if @letting is some(letting) { letting.allows(first, last) } else { true })
 }
 
 fn Terms.can_start(self, first: Day) -> Bool {
