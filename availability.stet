@@ -1,17 +1,19 @@
 // Answers which days may start or end a range. An answer takes a few binary searches of the blocked
-// days, however long the range is.
+// days and the bookings, however long the range is.
 import time { Date, DayNumber }
+import ./bookings { BookedNights }
 import ./rules { InvalidRules, Reason, Rules, Weekday, falls_on, is_within, precedes }
 import ./selection { Fault, Selection }
 
 // `blocked` has the rules' blocked days, in order.
-pub type Availability { pub readonly rules: Rules, blocked: List<DayNumber> }
+pub type Availability { pub readonly rules: Rules, blocked: List<DayNumber>, booked: BookedNights }
   claim @rules.min_days >= 1
   claim @blocked.is_sorted()
   claim every day in @rules.blocked { @blocked.has(time.epoch_day(day)) }
   claim every number in @blocked {
     any day in @rules.blocked { time.epoch_day(day) == number }
   }
+  claim every night: Date { @booked.has(night) == @rules.is_booked(night) }
 
 pub fn Availability.new(take rules: Rules) -> Availability fails InvalidRules {
   claim succeeds == (old rules).is_valid()
@@ -20,7 +22,13 @@ pub fn Availability.new(take rules: Rules) -> Availability fails InvalidRules {
 
   if rules.mistake() is some(mistake) { fail mistake }
   blocked = rules.blocked.map(day => day.day_number()).sorted()
-  Availability { rules, blocked }
+  booked = if rules.stay_terms is some(terms) {
+    BookedNights(terms.bookings)
+  } else {
+    BookedNights([])
+  }
+
+  Availability { rules, blocked, booked }
 }
 
 // Returns what's wrong with a selection, or none if it's allowed.
@@ -76,6 +84,9 @@ pub fn Availability.range_refusal(self, first: Date, last: Date) -> Reason? {
 
   if @first_day_refusal(first) is some(reason) { return reason }
   if @day_refusal(last) is some(reason) { return reason }
+  if @booked.first_from(first) is some(night) and night.is_before(last) {
+    return :night_booked(night)
+  }
 
   length = time.days_between(first, last) + 1
   if length < 1 { return :before_start }
@@ -85,6 +96,12 @@ pub fn Availability.range_refusal(self, first: Date, last: Date) -> Reason? {
   if @nights_refusal(length - 1) is some(reason) { return reason }
   if not is_on(last, @rules.end_weekdays) { return :not_an_end_weekday }
   none
+}
+
+pub fn Availability.is_booked(self, night: Date) -> Bool {
+  claim result == @rules.is_booked(night)
+
+  @booked.first_from(night) == some(night)
 }
 
 // Returns why a stay can't be of this many nights.
@@ -98,6 +115,7 @@ fn Availability.nights_refusal(self, nights: Int) -> Reason? {
 // Returns why no range can start on this day, wherever it might end.
 fn Availability.first_day_refusal(self, day: Date) -> Reason? {
   if @day_refusal(day) is some(reason) { return reason }
+  if @is_booked(day) { return :night_booked(day) }
   if not is_on(day, @rules.start_weekdays) { return :not_a_start_weekday }
   none
 }

@@ -18,6 +18,7 @@ pub type Rules = rules.Rules
 pub type Period = rules.Period
 pub type Weekday = rules.Weekday
 pub type StayTerms = stay.StayTerms
+pub type Booking = stay.Booking
 pub type InvalidRules = rules.InvalidRules
 pub type Reason = rules.Reason
 pub type DateRange = selection.DateRange
@@ -56,6 +57,14 @@ pub type Picker {
   claim if @selection is :finished(range) {
     range.first <= range.last
       and every day in @availability.rules.blocked { day < range.first or range.last < day }
+  }
+  // Nor a stay of no nights, or one that overlaps somebody else's.
+  claim if @selection is :finished(range) and @availability.rules.stay_terms is some(terms) {
+    range.first < range.last and every booking in terms.bookings {
+      booking.departure <= range.first
+        or range.last <= booking.arrival
+        or booking.arrival == booking.departure
+    }
   }
   // Nothing stays chosen once `earliest` has overtaken `latest`.
   claim if @availability.rules.has_crossed_limits() { @selection is :nothing }

@@ -1,6 +1,6 @@
 // What a caller asks of a range, and the reasons for which a day can be refused.
 import time { Date }
-import ./stay { StayTerms, night_count }
+import ./stay { StayTerms, is_night_of, night_count }
 
 // The numbers are those of `Date.weekday`.
 pub table Weekday | number: Int {
@@ -43,6 +43,7 @@ pub type InvalidRules =
   | no_end_weekdays
   | min_nights_below_one
   | max_nights_below_min
+  | booking_ends_before_it_begins
 
 InvalidRules is Shown {
   fn text(self) -> Text {
@@ -53,6 +54,7 @@ InvalidRules is Shown {
       :no_end_weekdays => "end_weekdays is empty"
       :min_nights_below_one => "min_nights is less than 1"
       :max_nights_below_min => "max_nights is less than min_nights"
+      :booking_ends_before_it_begins => "a booking ends before it begins"
     }
   }
 }
@@ -81,6 +83,7 @@ pub type Reason =
   | too_early
   | too_late
   | blocked
+  | night_booked(Date)
   | not_a_start_weekday
   | no_possible_end
   | before_start
@@ -99,6 +102,7 @@ Reason is Shown {
       :too_early => "this day is too early"
       :too_late => "this day is too late"
       :blocked => "this day is blocked"
+      :night_booked(night) => "the night of {night} is booked"
       :not_a_start_weekday => "a range can't start on this weekday"
       :no_possible_end => "no allowed range starts on this day"
       :before_start => "this day is before the first day"
@@ -155,9 +159,14 @@ pub spec fn Rules.has_end(self, first: Date) -> Bool {
   any last: Date { @allows(first, last) }
 }
 
+pub spec fn Rules.is_booked(self, night: Date) -> Bool {
+  @stay_terms is some(terms) and terms.is_booked(night)
+}
+
 // Whether a reason for refusing `day` as a first day is a true one.
 pub spec fn Rules.explains_start(self, reason: Reason, day: Date) -> Bool {
   match reason {
+    :night_booked(night) => night == day and @is_booked(night)
     :not_a_start_weekday => not falls_on(day, @start_weekdays)
     :no_possible_end => not @has_end(day)
     else => @explains_day(reason, day)
@@ -167,6 +176,7 @@ pub spec fn Rules.explains_start(self, reason: Reason, day: Date) -> Bool {
 // The same for `last`, as the end of a range from `first`.
 pub spec fn Rules.explains_end(self, reason: Reason, first: Date, last: Date) -> Bool {
   match reason {
+    :night_booked(night) => @is_booked(night) and is_night_of(night, first, last)
     :before_start => precedes(last, first)
     :crosses_blocked(day) => @blocked.has(day) and precedes(first, day) and precedes(day, last)
     :too_short(least) => least == @min_days and length(first, last) < least
@@ -213,17 +223,23 @@ pub spec fn Rules.leads_at_end(self, reason: Reason, first: Date, last: Date) ->
 
 // The same for a whole range, where a fault of the first day itself comes before any of the last.
 pub spec fn Rules.leads_for_range(self, reason: Reason, first: Date, last: Date) -> Bool {
-  if @is_in_period(first) and not @blocked.has(first) and falls_on(first, @start_weekdays) {
+  if @is_in_period(first)
+      and not @blocked.has(first)
+      and not @is_booked(first)
+      and falls_on(first, @start_weekdays) {
     @explains_end(reason, first, last) and @leads_at_end(reason, first, last)
   } else {
     @explains_start(reason, first) and @leads_at_start(reason, first)
   }
 }
 
-// Of two blocked days that a range crosses, the earlier one is named.
+// Of two blocked days that a range crosses, or two booked nights that it takes, the earlier one is
+// named.
 pub spec fn Reason.is_listed_before(self, other: Reason) -> Bool {
   if self is :crosses_blocked(day) and other is :crosses_blocked(other_day) {
     precedes(day, other_day)
+  } else if self is :night_booked(night) and other is :night_booked(other_night) {
+    precedes(night, other_night)
   } else {
     @position() < other.position()
   }
@@ -237,15 +253,16 @@ pub spec fn Reason.position(self) -> Int {
     :too_early => 3
     :too_late => 4
     :blocked => 5
-    :not_a_start_weekday => 6
-    :no_possible_end => 7
-    :before_start => 8
-    :crosses_blocked(_) => 9
-    :too_short(_) => 10
-    :too_long(_) => 11
-    :too_few_nights(_) => 12
-    :too_many_nights(_) => 13
-    :not_an_end_weekday => 14
+    :night_booked(_) => 6
+    :not_a_start_weekday => 7
+    :no_possible_end => 8
+    :before_start => 9
+    :crosses_blocked(_) => 10
+    :too_short(_) => 11
+    :too_long(_) => 12
+    :too_few_nights(_) => 13
+    :too_many_nights(_) => 14
+    :not_an_end_weekday => 15
   }
 }
 

@@ -10,6 +10,7 @@ test reason_in_words {
   :too_early                 => "this day is too early"
   :too_late                  => "this day is too late"
   :blocked                   => "this day is blocked"
+  :night_booked(july(10))    => "the night of 2027-07-10 is booked"
   :not_a_start_weekday       => "a range can't start on this weekday"
   :no_possible_end           => "no allowed range starts on this day"
   :before_start              => "this day is before the first day"
@@ -27,10 +28,11 @@ test reason_in_words {
 fn mistake_in_words(mistake: InvalidRules) -> Text { "{mistake}" }
 
 test mistake_in_words {
-  :min_days_below_one   => "min_days is less than 1"
-  :max_days_below_min   => "max_days is less than min_days"
-  :no_start_weekdays    => "start_weekdays is empty"
-  :no_end_weekdays      => "end_weekdays is empty"
-  :min_nights_below_one => "min_nights is less than 1"
-  :max_nights_below_min => "max_nights is less than min_nights"
+  :min_days_below_one            => "min_days is less than 1"
+  :max_days_below_min            => "max_days is less than min_days"
+  :no_start_weekdays             => "start_weekdays is empty"
+  :no_end_weekdays               => "end_weekdays is empty"
+  :min_nights_below_one          => "min_nights is less than 1"
+  :max_nights_below_min          => "max_nights is less than min_nights"
+  :booking_ends_before_it_begins => "a booking ends before it begins"
 }

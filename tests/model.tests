@@ -1,7 +1,7 @@
 // Compares the picker with a slow model that tries every range. The model knows a day only as its
 // number in a window of 31 days, and does no date arithmetic of the package's or of std's.
 import rangepicker {
-  DateRange, Fault, Period, Picker, RangeEnd, Rules, Selection, StayTerms, Weekday,
+  Booking, DateRange, Fault, Period, Picker, RangeEnd, Rules, Selection, StayTerms, Weekday,
 }
 import time { Date }
 
@@ -31,19 +31,40 @@ fn Window.date(self, day: Day) -> Date {
 
 type Nights = Int where 1 <= it <= 8
 
-// `lengths` is how many different numbers of nights are allowed.
-data Letting { min_nights: Nights, lengths: Length? }
+// Some days in a row, which stop at the end of the window.
+data Span { first: Day, more_days: Int where 0 <= it <= 12 }
 
-fn Letting.stay_terms(self) -> StayTerms {
+fn Span.last(self) -> Day { min(@first + @more_days, 31) }
+
+type Bookings = List<Span> where it.size <= 4
+
+data Letting {
+  min_nights: Nights,
+  lengths: Length?,  // How many different numbers of nights are allowed.
+  bookings: Bookings,
+}
+
+fn Letting.stay_terms(self, window: Window) -> StayTerms {
   StayTerms {
     min_nights: @min_nights,
     max_nights: @lengths.map(lengths => @min_nights + lengths - 1),
+    bookings: @bookings.map(span => Booking {
+      arrival: window.date(span.first),
+      departure: window.date(span.last()),
+    }),
   }
+}
+
+fn Letting.is_booked(self, night: Int) -> Bool {
+  @bookings.any(span => span.first <= night < span.last())
 }
 
 fn Letting.allows(self, arrival: Day, departure: Day) -> Bool {
   var nights = 0
-  for _ in arrival..departure { nights += 1 }
+  for night in arrival..departure {
+    if @is_booked(night) { return false }
+    nights += 1
+  }
 
   nights >= @min_nights
     and (if @lengths is some(lengths) { nights < @min_nights + lengths } else { true })
@@ -76,7 +97,7 @@ fn Terms.rules(self, window: Window) -> Rules {
     max_days: @lengths.map(lengths => @min_days + lengths - 1),
     start_weekdays: Weekday.all.filter(weekday => not @no_start_on.has(weekday)),
     end_weekdays: Weekday.all.filter(weekday => not @no_end_on.has(weekday)),
-    stay_terms: @letting.map(letting => letting.stay_terms()),
+    stay_terms: @letting.map(letting => letting.stay_terms(window)),
   }
 }
 

@@ -1,5 +1,5 @@
 // Lets a cottage by the night, through the package's interface.
-import rangepicker { DateRange, Picker, Rules, StayTerms }
+import rangepicker { Booking, DateRange, Picker, Rules, StayTerms }
 import time { Date }
 import ../helpers { date, july, rental }
 
@@ -61,4 +61,123 @@ test "limits in nights that contradict themselves are refused" {
   expect Picker(cottage(StayTerms { min_nights: too_low })) fails :min_nights_below_one
   expect Picker(cottage(StayTerms { min_nights: 3, max_nights: 2 })) fails :max_nights_below_min
   expect Picker(cottage(StayTerms { min_nights: 3, max_nights: 3 })).refusal(july(5)) is none
+}
+
+fn booking(arrival: Int, departure: Int) -> Booking {
+  Booking { arrival: july(arrival), departure: july(departure) }
+}
+
+fn stay(arrival: Int, departure: Int) -> DateRange {
+  DateRange { first: july(arrival), last: july(departure) }
+}
+
+fn choosing(range: DateRange, rules: Rules) -> Text {
+  var picker = Picker(rules)
+  picker.choose(range) catch fault { return "{fault}" }
+  "chosen"
+}
+
+fn by_the_week() -> Rules {
+  terms = StayTerms { min_nights: 7, bookings: [booking(3, 10), booking(17, 24)] }
+  Rules { ..cottage(terms), start_weekdays: [:saturday], end_weekdays: [:saturday] }
+}
+
+test "the week between two bookings can be had" {
+  var picker = Picker(by_the_week())
+  expect says(picker, july(3)) == "the night of 2027-07-03 is booked"
+  expect says(picker, july(each(10, 24))) == "available"
+
+  _ = picker.click(july(10))
+  expect picker.soonest_end() == july(17)
+  expect says(picker, july(16)) == "a stay has to be at least 7 nights long"
+  expect says(picker, july(24)) == "the night of 2027-07-17 is booked"
+  _ = picker.click(july(17))
+  expect picker.range()?.nights() == 7 and picker.range()?.days() == 8
+}
+
+test "keys preview and choose a stay up to a booking, and no further" {
+  var picker = arriving(july(10), by_the_week())
+  _ = picker.press(:down)
+  expect picker.preview() == stay(10, 17)
+  _ = picker.press(:down)
+  expect picker.preview() is none
+  expect picker.press(:enter) == :refused(:night_booked(july(17)))
+  _ = picker.press(:up)
+  expect picker.press(:enter) == :finished(stay(10, 17))
+}
+
+test "a booking of one night can be left on, but not arrived on or crossed" {
+  var picker = Picker(cottage(StayTerms { bookings: [booking(10, 11)] }))
+  expect says(picker, july(each(9, 11))) == "available"
+  expect says(picker, july(10)) == "the night of 2027-07-10 is booked"
+
+  _ = picker.click(july(9))
+  expect says(picker, july(9)) == "a stay has to be at least 1 night long"
+  expect says(picker, july(10)) == "available"
+  expect says(picker, july(11)) == "the night of 2027-07-10 is booked"
+}
+
+test "a blocked day is closed even for a departure" {
+  picker =
+    Picker(Rules { ..cottage(StayTerms { bookings: [booking(10, 11)] }), blocked: [july(10)] })
+  expect says(picker, july(10)) == "this day is blocked"
+  expect says(picker, july(9)) == "no allowed range starts on this day"
+}
+
+test "a booked night is named after a blocked day, and before a weekday" {
+  rules = Rules { ..by_the_week(), blocked: [july(20)] }
+  expect Picker(rules).refusal(july(5)) == :night_booked(july(5))
+  expect arriving(july(10), rules).refusal(july(20)) == :blocked
+  expect arriving(july(10), rules).refusal(july(19)) == :night_booked(july(17))
+}
+
+// Says what becomes of July 5 to 8 when these bookings come in.
+fn after_bookings(bookings: [(Int, Int)]) -> Text {
+  var picker = Picker(cottage(StayTerms { min_nights: 2 }))
+  picker.choose(stay(5, 8))
+  terms = StayTerms { min_nights: 2, bookings: bookings.map(((from, to)) => booking(from, to)) }
+  fault = picker.set_rules(cottage(terms))
+  expect picker.selection == if fault is none { :finished(stay(5, 8)) } else { :nothing }
+  fault.map(found => "{found}") else "kept"
+}
+
+test after_bookings {
+  [(2, 5), (8, 12)] => "kept"
+  [(6, 6)]          => "kept"
+  [(7, 9)]          => "last day, 2027-07-08: the night of 2027-07-07 is booked"
+  [(6, 9)]          => "first day, 2027-07-05: no allowed range starts on this day"
+  [(4, 6)]          => "first day, 2027-07-05: the night of 2027-07-05 is booked"
+}
+
+test "a booking that comes in while an arrival waits can't be stayed through" {
+  var picker = arriving(july(5), cottage(StayTerms {}))
+  picker.hover(july(8))
+  expect picker.set_rules(cottage(StayTerms { bookings: [booking(7, 9)] })) is none
+  expect picker.preview() is none
+  expect picker.press(:enter) == :refused(:night_booked(july(7)))
+
+  expect picker.set_rules(cottage(StayTerms { bookings: [booking(5, 6)] }))?.reason
+    == :night_booked(july(5))
+  expect picker.selection == :nothing
+}
+
+test "bookings may overlap, come in any order and take no night" {
+  rules = cottage(StayTerms { bookings: [booking(12, 14), booking(5, 20), booking(25, 25)] })
+  expect says(Picker(rules), july(15)) == "the night of 2027-07-15 is booked"
+  expect choosing(stay(20, 27), rules) == "chosen"
+  expect choosing(stay(2, 22), each(rules, Rules { ..rules, blocked: [july(4)] }))
+    == "last day, 2027-07-22: the night of 2027-07-05 is booked"
+}
+
+test "a backward range takes no night" {
+  expect choosing(stay(12, 2), cottage(StayTerms { bookings: [booking(2, 10)] }))
+    == "last day, 2027-07-02: this day is before the first day"
+}
+
+test "a booking may be in the past, but can't end before it begins" {
+  past = Booking { arrival: date("2026-07-03"), departure: date("2026-07-10") }
+  expect Picker(cottage(StayTerms { bookings: [past] })).refusal(july(3)) is none
+  expect Picker(cottage(StayTerms {
+    bookings: [past, booking(12, 10)],
+  })) fails :booking_ends_before_it_begins
 }

@@ -1,0 +1,51 @@
+// Finds booked nights by a binary search, however many bookings there are and however they overlap.
+import time { Date }
+import ./rules { precedes }
+import ./stay { Booking }
+
+// Each run takes a night, and ends later than the one before it without beginning earlier.
+pub type BookedNights { runs: List<Booking> }
+  claim every run in @runs { precedes(run.arrival, run.departure) }
+  claim are_in_order(@runs)
+
+pub fn BookedNights.new(bookings: [Booking]) -> BookedNights {
+  claim every night: Date {
+    result.has(night) == any booking in bookings { booking.takes(night) }
+  }
+
+  var runs = List<Booking>()
+  for booking in bookings.sorted_by(booking => booking.arrival.day_number()) {
+    // A booking adds nothing if it takes no night, or lies inside the latest run.
+    if not booking.arrival.is_before(booking.departure) { continue }
+    if runs.last() is some(run) and not run.departure.is_before(booking.departure) { continue }
+    runs.push(booking)
+  }
+
+  BookedNights { runs }
+}
+
+// Returns the earliest booked night that isn't before `from`.
+pub fn BookedNights.first_from(self, from: Date) -> Date? {
+  claim if result is some(night) { @has(night) and not precedes(night, from) }
+  claim every night: Date {
+    if @has(night) and not precedes(night, from) {
+      result is some(found) and not precedes(night, found)
+    }
+  }
+
+  run = try @runs.get(@runs.partition_point(run => not from.is_before(run.departure)))
+  if from.is_before(run.arrival) { run.arrival } else { from }
+}
+
+pub spec fn BookedNights.has(self, night: Date) -> Bool {
+  any run in @runs { run.takes(night) }
+}
+
+spec fn are_in_order(runs: [Booking]) -> Bool {
+  every later, run in runs {
+    every earlier in 0..later {
+      not precedes(run.arrival, runs[earlier].arrival)
+        and precedes(runs[earlier].departure, run.departure)
+    }
+  }
+}
