@@ -4,6 +4,7 @@ import time { Date, DayNumber }
 import ./bookings { BookedNights }
 import ./rules { InvalidRules, Reason, Rules, Weekday, falls_on, is_within, precedes }
 import ./selection { Fault, Selection }
+import ./stay { night_count }
 
 // `blocked` has the rules' blocked days, in order.
 pub type Availability { pub readonly rules: Rules, blocked: List<DayNumber>, booked: BookedNights }
@@ -102,6 +103,12 @@ pub fn Availability.is_booked(self, night: Date) -> Bool {
   claim result == @rules.is_booked(night)
 
   @booked.first_from(night) == some(night)
+}
+
+pub fn Availability.is_booked_before(self, day: Date) -> Bool {
+  claim result == any night: Date { night_count(night, day) == 1 and @rules.is_booked(night) }
+
+  @rules.stay_terms is not none and day.plus_days(-1) is some(night) and @is_booked(night)
 }
 
 // Returns why a stay can't be of this many nights.

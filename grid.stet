@@ -13,6 +13,10 @@ pub data Cell {
   is_chosen: Bool,
   // Why a click on the day would be refused.
   reason: Reason?,
+  // Whether someone else has the night that begins on this day, and the night that ends on it. A
+  // day with just one of them is a changeover.
+  is_night_booked: Bool = false,
+  is_night_before_booked: Bool = false,
 }
 
 pub fn Cell.is_available(self) -> Bool { @reason is none }

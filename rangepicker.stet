@@ -216,6 +216,11 @@ pub fn Picker.cell(self, day: Date) -> Cell {
       and @rules().allows(first, @focus())
       and is_within(day, first, @focus()))
 
+  claim result.is_night_booked == @rules().is_booked(day)
+  claim result.is_night_before_booked == any night: Date {
+    stay.night_count(night, day) == 1 and @rules().is_booked(night)
+  }
+
   // A blocked day never looks as if it could be had.
   claim if @rules().blocked.has(day) {
     not result.is_available() and not result.is_previewed and not result.is_chosen
@@ -231,6 +236,8 @@ pub fn Picker.cell(self, day: Date) -> Cell {
     is_previewed: @preview() is some(range) and range.has(day),
     is_chosen: @selection.has(day),
     reason: @refusal(day),
+    is_night_booked: @availability.is_booked(day),
+    is_night_before_booked: @availability.is_booked_before(day),
   }
 }
 

@@ -126,6 +126,10 @@ fn Terms.allows(self, first: Day, last: Day) -> Bool {
     and (if @letting is some(letting) { letting.allows(first, last) } else { true })
 }
 
+fn Terms.is_booked(self, night: Int) -> Bool {
+  @letting is some(letting) and letting.is_booked(night)
+}
+
 fn Terms.can_start(self, first: Day) -> Bool {
   for last in 1..=31 {
     if @allows(first, last) { return true }
@@ -211,6 +215,8 @@ fn expect_same_cells(picker: Picker, model: Model, window: Window) {
       or cell.is_focused
       or cell.is_chosen
       or cell.is_previewed
+      or cell.is_night_booked
+      or cell.is_night_before_booked
       or cell.is_available())
   }
 
@@ -220,6 +226,8 @@ fn expect_same_cells(picker: Picker, model: Model, window: Window) {
     expect cell.is_today == (day == model.terms.today)
     expect cell.is_focused == (day == model.focus)
     expect cell.is_available() == model.is_available(day)
+    expect cell.is_night_booked == model.terms.is_booked(day)
+    expect cell.is_night_before_booked == model.terms.is_booked(day - 1)
     expect cell.is_chosen
       == (model.first is some(first) and first <= day <= (model.last else first))
     expect cell.is_previewed

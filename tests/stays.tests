@@ -181,3 +181,28 @@ test "a booking may be in the past, but can't end before it begins" {
     bookings: [past, booking(12, 10)],
   })) fails :booking_ends_before_it_begins
 }
+
+// Returns whether the night before a day is booked, and whether its own is.
+fn halves(day: Date, rules: Rules) -> (Bool, Bool) {
+  cell = Picker(rules).cell(day)
+  (cell.is_night_before_booked, cell.is_night_booked)
+}
+
+test "a cell says which of its two nights are booked" {
+  expect halves(july(each(3, 17)), by_the_week()) == (false, true)
+  expect halves(july(5), by_the_week()) == (true, true)
+  expect halves(july(10), by_the_week()) == (true, false)
+  expect halves(july(12), by_the_week()) == (false, false)
+}
+
+test "a cell's nights don't depend on why its day is unavailable" {
+  expect halves(july(5), Rules { ..by_the_week(), today: july(12) }) == (true, true)
+  expect halves(july(each(10, 11)), Rules { ..rental(), blocked: [july(10)] }) == (false, false)
+}
+
+test "a booking may fill the calendar" {
+  (first, last) = (date("0000-01-01"), date("9999-12-31"))
+  rules = cottage(StayTerms { bookings: [Booking { arrival: first, departure: last }] })
+  expect halves(first, rules) == (false, true)
+  expect halves(last, rules) == (true, false)
+}
