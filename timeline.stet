@@ -1,0 +1,48 @@
+// A value that changes on some days. Days are given by their numbers.
+import time { DayNumber }
+
+// The value holds from this day until the next change.
+data Change<T: Owned> { from: Int, value: T }
+
+pub type Timeline<T: Owned> { at_first: T, changes: List<Change<T>> }
+  claim every later, change in @changes {
+    every earlier in 0..later { @changes[earlier].from < change.from }
+  }
+
+pub fn Timeline.new(take always: T) -> Timeline<T> {
+  claim every day: DayNumber { identical(result.on(day), old always) }
+
+  Timeline { at_first: always, changes: [] }
+}
+
+pub fn Timeline.on(self, day: Int) -> read T {
+  count = @changes_through(day)
+  if count == 0 { @at_first } else { @changes[count - 1].value }
+}
+
+// Gives these days a new value, and leaves the others as they were.
+pub fn Timeline.set<T: Owned + Copy>(edit self, first: DayNumber, last: DayNumber, take value: T) {
+  require first <= last
+
+  claim every day: DayNumber {
+    if first <= day <= last {
+      identical(@on(day), old value)
+    } else {
+      identical(@on(day), (old self).on(day))
+    }
+  }
+
+  afterward = Change<T> { from: last + 1, value: @on(last + 1) }
+  at = @changes_through(first - 1)
+  @changes.remove_range(at, @changes_through(last + 1))
+  @changes.insert(at, afterward)
+  @changes.insert(at, Change { from: first, value })
+}
+
+// Counts the changes on this day or before it.
+fn Timeline.changes_through(self, day: Int) -> Int {
+  claim 0 <= result <= @changes.size
+  claim every at, change in @changes { (at < result) == (change.from <= day) }
+
+  @changes.partition_point(change => change.from <= day)
+}
