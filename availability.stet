@@ -1,13 +1,19 @@
 // Answers which days may start or end a range. An answer takes a few binary searches of the blocked
-// days and the bookings, however long the range is.
+// days, the bookings and the seasons, however long the range is.
 import time { Date, DayNumber }
 import ./bookings { BookedNights }
 import ./rules { InvalidRules, Reason, Rules, Weekday, falls_on, is_within, precedes }
+import ./seasons { Seasons, is_on }
 import ./selection { Fault, Selection }
 import ./stay { night_count }
 
 // `blocked` has the rules' blocked days, in order.
-pub type Availability { pub readonly rules: Rules, blocked: List<DayNumber>, booked: BookedNights }
+pub type Availability {
+  pub readonly rules: Rules,
+  blocked: List<DayNumber>,
+  booked: BookedNights,
+  seasons: Seasons,
+}
   claim @rules.min_days >= 1
   claim @blocked.is_sorted()
   claim every day in @rules.blocked { @blocked.has(time.epoch_day(day)) }
@@ -15,6 +21,10 @@ pub type Availability { pub readonly rules: Rules, blocked: List<DayNumber>, boo
     any day in @rules.blocked { time.epoch_day(day) == number }
   }
   claim every night: Date { @booked.has(night) == @rules.is_booked(night) }
+  claim every day: Date { @seasons.min_nights_on(day) == @rules.min_nights_on(day) }
+  claim every day: Date {
+    @seasons.is_start_weekday(day) == @rules.is_start_weekday(day)
+  }
 
 pub fn Availability.new(take rules: Rules) -> Availability fails InvalidRules {
   claim succeeds == (old rules).is_valid()
@@ -29,7 +39,8 @@ pub fn Availability.new(take rules: Rules) -> Availability fails InvalidRules {
     BookedNights([])
   }
 
-  Availability { rules, blocked, booked }
+  seasons = Seasons(rules)
+  Availability { rules, blocked, booked, seasons }
 }
 
 // Returns what's wrong with a selection, or none if it's allowed.
@@ -71,8 +82,7 @@ pub fn Availability.soonest_end(self, first: Date) -> Date? {
 
   // Only the minimum lengths and the weekday can be put right by ending later. So if the first day
   // that meets those is refused, every later one is as well.
-  min_nights = @rules.stay_terms?.min_nights else 0
-  shortest = try first.plus_days(max(@rules.min_days - 1, min_nights))
+  shortest = try first.plus_days(max(@rules.min_days - 1, @seasons.min_nights_on(first)))
   last = try next_on(shortest, @rules.end_weekdays)
   if @range_refusal(first, last) is none { last } else { none }
 }
@@ -94,7 +104,7 @@ pub fn Availability.range_refusal(self, first: Date, last: Date) -> Reason? {
   if @first_blocked(first, last) is some(day) { return :crosses_blocked(day) }
   if length < @rules.min_days { return :too_short(@rules.min_days) }
   if @rules.max_days is some(most) and length > most { return :too_long(most) }
-  if @nights_refusal(length - 1) is some(reason) { return reason }
+  if @nights_refusal(first, length - 1) is some(reason) { return reason }
   if not is_on(last, @rules.end_weekdays) { return :not_an_end_weekday }
   none
 }
@@ -111,10 +121,11 @@ pub fn Availability.is_booked_before(self, day: Date) -> Bool {
   @rules.stay_terms is not none and day.plus_days(-1) is some(night) and @is_booked(night)
 }
 
-// Returns why a stay can't be of this many nights.
-fn Availability.nights_refusal(self, nights: Int) -> Reason? {
+// Returns why a stay from `arrival` can't be of this many nights.
+fn Availability.nights_refusal(self, arrival: Date, nights: Int) -> Reason? {
   terms = try @rules.stay_terms
-  if nights < terms.min_nights { return :too_few_nights(terms.min_nights) }
+  least = @seasons.min_nights_on(arrival)
+  if nights < least { return :too_few_nights(least) }
   if terms.max_nights is some(most) and nights > most { return :too_many_nights(most) }
   none
 }
@@ -123,7 +134,7 @@ fn Availability.nights_refusal(self, nights: Int) -> Reason? {
 fn Availability.first_day_refusal(self, day: Date) -> Reason? {
   if @day_refusal(day) is some(reason) { return reason }
   if @is_booked(day) { return :night_booked(day) }
-  if not is_on(day, @rules.start_weekdays) { return :not_a_start_weekday }
+  if not @seasons.is_start_weekday(day) { return :not_a_start_weekday }
   none
 }
 
@@ -161,9 +172,4 @@ fn next_on(from: Date, weekdays: [Weekday]) -> Date? {
   from_weekday = from.weekday()
   wait = try weekdays.map(weekday => (weekday.number - from_weekday).floor_mod(7)).min()
   from.plus_days(wait)
-}
-
-fn is_on(day: Date, weekdays: [Weekday]) -> Bool {
-  number = day.weekday()
-  weekdays.any(weekday => weekday.number == number)
 }

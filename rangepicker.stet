@@ -19,6 +19,7 @@ pub type Period = rules.Period
 pub type Weekday = rules.Weekday
 pub type StayTerms = stay.StayTerms
 pub type Booking = stay.Booking
+pub type Season = stay.Season
 pub type InvalidRules = rules.InvalidRules
 pub type Reason = rules.Reason
 pub type DateRange = selection.DateRange

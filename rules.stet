@@ -44,6 +44,8 @@ pub type InvalidRules =
   | min_nights_below_one
   | max_nights_below_min
   | booking_ends_before_it_begins
+  | season_min_nights_below_one
+  | season_ends_before_it_begins
 
 InvalidRules is Shown {
   fn text(self) -> Text {
@@ -55,6 +57,8 @@ InvalidRules is Shown {
       :min_nights_below_one => "min_nights is less than 1"
       :max_nights_below_min => "max_nights is less than min_nights"
       :booking_ends_before_it_begins => "a booking ends before it begins"
+      :season_min_nights_below_one => "a season's min_nights is less than 1"
+      :season_ends_before_it_begins => "a season ends before it begins"
     }
   }
 }
@@ -149,7 +153,7 @@ pub spec fn Rules.allows(self, first: Date, last: Date) -> Bool {
     and (if @max_days is some(most) { length(first, last) <= most })
     and @is_in_period(first)
     and @is_in_period(last)
-    and falls_on(first, @start_weekdays)
+    and @is_start_weekday(first)
     and falls_on(last, @end_weekdays)
     and every day in @blocked { not is_within(day, first, last) }
     and (if @stay_terms is some(terms) { terms.allows(first, last) })
@@ -157,6 +161,16 @@ pub spec fn Rules.allows(self, first: Date, last: Date) -> Bool {
 
 pub spec fn Rules.has_end(self, first: Date) -> Bool {
   any last: Date { @allows(first, last) }
+}
+
+pub spec fn Rules.min_nights_on(self, arrival: Date) -> Int {
+  terms = @stay_terms else return 0
+  stay.min_nights_under(terms.seasons, terms.min_nights, arrival)
+}
+
+pub spec fn Rules.is_start_weekday(self, day: Date) -> Bool {
+  terms = @stay_terms else return falls_on(day, @start_weekdays)
+  falls_on(day, stay.start_weekdays_under(terms.seasons, @start_weekdays, day))
 }
 
 pub spec fn Rules.is_booked(self, night: Date) -> Bool {
@@ -167,7 +181,7 @@ pub spec fn Rules.is_booked(self, night: Date) -> Bool {
 pub spec fn Rules.explains_start(self, reason: Reason, day: Date) -> Bool {
   match reason {
     :night_booked(night) => night == day and @is_booked(night)
-    :not_a_start_weekday => not falls_on(day, @start_weekdays)
+    :not_a_start_weekday => not @is_start_weekday(day)
     :no_possible_end => not @has_end(day)
     else => @explains_day(reason, day)
   }
@@ -181,8 +195,9 @@ pub spec fn Rules.explains_end(self, reason: Reason, first: Date, last: Date) ->
     :crosses_blocked(day) => @blocked.has(day) and precedes(first, day) and precedes(day, last)
     :too_short(least) => least == @min_days and length(first, last) < least
     :too_long(most) => @max_days == some(most) and length(first, last) > most
-    :too_few_nights(least) =>
-      @stay_terms is some(terms) and least == terms.min_nights and night_count(first, last) < least
+    :too_few_nights(least) => @stay_terms is not none
+      and least == @min_nights_on(first)
+      and night_count(first, last) < least
     :too_many_nights(most) => @stay_terms is some(terms)
       and terms.max_nights == some(most)
       and night_count(first, last) > most
@@ -226,7 +241,7 @@ pub spec fn Rules.leads_for_range(self, reason: Reason, first: Date, last: Date)
   if @is_in_period(first)
       and not @blocked.has(first)
       and not @is_booked(first)
-      and falls_on(first, @start_weekdays) {
+      and @is_start_weekday(first) {
     @explains_end(reason, first, last) and @leads_at_end(reason, first, last)
   } else {
     @explains_start(reason, first) and @leads_at_start(reason, first)

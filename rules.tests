@@ -35,4 +35,6 @@ test mistake_in_words {
   :min_nights_below_one          => "min_nights is less than 1"
   :max_nights_below_min          => "max_nights is less than min_nights"
   :booking_ends_before_it_begins => "a booking ends before it begins"
+  :season_min_nights_below_one   => "a season's min_nights is less than 1"
+  :season_ends_before_it_begins  => "a season ends before it begins"
 }

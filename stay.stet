@@ -1,17 +1,28 @@
 // The terms for letting by the night. Under them, a range's first day is an arrival and its last a
 // departure, and it takes the night of each of its days but the last.
 import time { Date }
-import ./rules { InvalidRules, precedes }
+import ./rules { InvalidRules, Weekday, is_within, precedes }
 
 pub data StayTerms {
   min_nights: Int = 1,
   max_nights: Int? = none,
   // These may be in any order, and may overlap.
   bookings: List<Booking> = [],
+  // Where these overlap, each term comes from the last one that gives it.
+  seasons: List<Season> = [],
 }
 
 // Someone else's stay. If its dates are equal, it takes no night.
 pub data Booking { arrival: Date, departure: Date }
+
+// From `first` through `last`, each term that's given replaces the year-round one.
+pub data Season {
+  first: Date,
+  last: Date,
+  // These two are for a stay that arrives in the season. With no weekdays, none can.
+  min_nights: Int? = none,
+  start_weekdays: List<Weekday>? = none,
+}
 
 internal fn StayTerms.mistake(self) -> InvalidRules? {
   claim (result is none) == every mistake in InvalidRules.all { not @has_mistake(mistake) }
@@ -21,6 +32,14 @@ internal fn StayTerms.mistake(self) -> InvalidRules? {
   if @max_nights is some(most) and most < @min_nights { return :max_nights_below_min }
   if @bookings.any(booking => booking.departure.is_before(booking.arrival)) {
     return :booking_ends_before_it_begins
+  }
+
+  if @seasons.any(season => season.min_nights is some(least) and least < 1) {
+    return :season_min_nights_below_one
+  }
+
+  if @seasons.any(season => season.last.is_before(season.first)) {
+    return :season_ends_before_it_begins
   }
 
   none
@@ -35,17 +54,36 @@ pub spec fn StayTerms.has_mistake(self, mistake: InvalidRules) -> Bool {
     :booking_ends_before_it_begins => any booking in @bookings {
       precedes(booking.departure, booking.arrival)
     }
+    :season_min_nights_below_one => any season in @seasons {
+      season.min_nights is some(least) and least < 1
+    }
+    :season_ends_before_it_begins => any season in @seasons { precedes(season.last, season.first) }
     else => false
   }
 }
 
 pub spec fn StayTerms.allows(self, arrival: Date, departure: Date) -> Bool {
-  @min_nights <= night_count(arrival, departure)
+  min_nights_under(@seasons, @min_nights, arrival) <= night_count(arrival, departure)
     and (if @max_nights is some(most) { night_count(arrival, departure) <= most })
     and every night: Date {
       if is_night_of(night, arrival, departure) { not @is_booked(night) }
     }
 }
+
+// A term comes from the last-listed season that covers the day and gives it.
+pub spec fn min_nights_under(seasons: [Season], year_round: Int, day: Date) -> Int {
+  season = seasons.last() else return year_round
+  if season.covers(day) and season.min_nights is some(nights) { return nights }
+  min_nights_under(seasons[..seasons.size - 1], year_round, day)
+}
+
+pub spec fn start_weekdays_under(seasons: [Season], year_round: [Weekday], day: Date) -> [Weekday] {
+  season = seasons.last() else return year_round
+  if season.covers(day) and season.start_weekdays is some(weekdays) { return weekdays }
+  start_weekdays_under(seasons[..seasons.size - 1], year_round, day)
+}
+
+pub spec fn Season.covers(self, day: Date) -> Bool { is_within(day, @first, @last) }
 
 pub spec fn StayTerms.is_booked(self, night: Date) -> Bool {
   any booking in @bookings { booking.takes(night) }

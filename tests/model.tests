@@ -1,7 +1,7 @@
 // Compares the picker with a slow model that tries every range. The model knows a day only as its
 // number in a window of 31 days, and does no date arithmetic of the package's or of std's.
 import rangepicker {
-  Booking, DateRange, Fault, Period, Picker, RangeEnd, Rules, Selection, StayTerms, Weekday,
+  Booking, DateRange, Fault, Period, Picker, RangeEnd, Rules, Season, Selection, StayTerms, Weekday,
 }
 import time { Date }
 
@@ -38,10 +38,27 @@ fn Span.last(self) -> Day { min(@first + @more_days, 31) }
 
 type Bookings = List<Span> where it.size <= 4
 
+// An empty list closes the season.
+type OpenWeekdays = List<Weekday> where it.size <= 4
+
+data Spell { span: Span, min_nights: Nights?, start_on: OpenWeekdays? }
+
+fn Spell.season(self, window: Window) -> Season {
+  Season {
+    first: window.date(@span.first),
+    last: window.date(@span.last()),
+    min_nights: @min_nights.map(nights => Int(nights)),
+    start_weekdays: @start_on.map(weekdays => copy weekdays[..]),
+  }
+}
+
+type Spells = List<Spell> where it.size <= 4
+
 data Letting {
   min_nights: Nights,
   lengths: Length?,  // How many different numbers of nights are allowed.
   bookings: Bookings,
+  spells: Spells,
 }
 
 fn Letting.stay_terms(self, window: Window) -> StayTerms {
@@ -52,7 +69,16 @@ fn Letting.stay_terms(self, window: Window) -> StayTerms {
       arrival: window.date(span.first),
       departure: window.date(span.last()),
     }),
+    seasons: @spells.map(spell => spell.season(window)),
   }
+}
+
+fn Letting.spells_on(self, day: Day) -> List<Spell> {
+  @spells.filter(spell => spell.span.first <= day <= spell.span.last())
+}
+
+fn Letting.min_nights_on(self, day: Day) -> Int {
+  @spells_on(day).filter_map(spell => spell.min_nights).last() else @min_nights
 }
 
 fn Letting.is_booked(self, night: Int) -> Bool {
@@ -66,7 +92,7 @@ fn Letting.allows(self, arrival: Day, departure: Day) -> Bool {
     nights += 1
   }
 
-  nights >= @min_nights
+  nights >= @min_nights_on(arrival)
     and (if @lengths is some(lengths) { nights < @min_nights + lengths } else { true })
 }
 
@@ -121,9 +147,19 @@ fn Terms.allows(self, first: Day, last: Day) -> Bool {
 
   length >= @min_days
     and (if @lengths is some(lengths) { length < @min_days + lengths } else { true })
-    and not @no_start_on.has(first_week[(first - 1) % 7])
+    and @is_start_weekday(first)
     and not @no_end_on.has(first_week[(last - 1) % 7])
     and (if @letting is some(letting) { letting.allows(first, last) } else { true })
+}
+
+fn Terms.is_start_weekday(self, day: Day) -> Bool {
+  weekday = first_week[(day - 1) % 7]
+  if @letting is some(letting)
+      and letting.spells_on(day).filter_map(spell => spell.start_on).last() is some(open) {
+    return open.has(weekday)
+  }
+
+  not @no_start_on.has(weekday)
 }
 
 fn Terms.is_booked(self, night: Int) -> Bool {

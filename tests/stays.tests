@@ -1,5 +1,5 @@
 // Lets a cottage by the night, through the package's interface.
-import rangepicker { Booking, DateRange, Picker, Rules, StayTerms }
+import rangepicker { Booking, DateRange, Picker, Rules, Season, StayTerms }
 import time { Date }
 import ../helpers { date, july, rental }
 
@@ -205,4 +205,41 @@ test "a booking may fill the calendar" {
   rules = cottage(StayTerms { bookings: [Booking { arrival: first, departure: last }] })
   expect halves(first, rules) == (false, true)
   expect halves(last, rules) == (true, false)
+}
+
+fn august(day: Int) -> Date { Date.of(2027, 8, day) else panic("August has that day") }
+
+fn september(day: Int) -> Date { Date.of(2027, 9, day) else panic("September has that day") }
+
+fn two_to_fourteen(seasons: List<Season>) -> Rules {
+  cottage(StayTerms { min_nights: 2, max_nights: 14, seasons })
+}
+
+test "a season's minimum may be above the maximum, and then nobody arrives in it" {
+  rules = two_to_fourteen([Season { first: august(1), last: august(31), min_nights: 21 }])
+  expect says(Picker(rules), each(july(31), september(1))) == "available"
+  expect says(Picker(rules), august(each(1, 31))) == "no allowed range starts on this day"
+  expect arriving(july(31), rules).soonest_end() == august(2)
+}
+
+test "a season may be looser than the year-round rules" {
+  quiet = Season { first: july(5), last: july(9), min_nights: 1, start_weekdays: [:tuesday] }
+  rules = Rules { ..two_to_fourteen([quiet]), start_weekdays: [:saturday] }
+  expect arriving(july(6), rules).soonest_end() == july(7)
+  expect Picker(rules).refusal(july(13)) == :not_a_start_weekday
+
+  // It doesn't loosen a limit in days.
+  expect arriving(july(6), Rules { ..rules, min_days: 3 }).soonest_end() == july(8)
+}
+
+test "a season may be in the past, but needs a night and its dates in order" {
+  past = Season { first: date("2026-07-01"), last: date("2026-07-01"), start_weekdays: [] }
+  expect Picker(two_to_fourteen([past])).refusal(july(1)) is none
+  expect Picker(two_to_fourteen([
+    Season { ..past, min_nights: 0 },
+  ])) fails :season_min_nights_below_one
+  expect Picker(two_to_fourteen([
+    past,
+    Season { first: august(31), last: july(1) },
+  ])) fails :season_ends_before_it_begins
 }
