@@ -2,8 +2,8 @@
 // days, the bookings and the seasons, however long the range is.
 import time { Date, DayNumber }
 import ./bookings { BookedNights }
-import ./rules { InvalidRules, Reason, Rules, Weekday, falls_on, is_within, precedes }
-import ./seasons { Seasons, is_on }
+import ./rules { InvalidRules, Reason, Rules, is_within, precedes }
+import ./seasons { Seasons }
 import ./selection { Fault, Selection }
 import ./stay { night_count }
 
@@ -25,6 +25,7 @@ pub type Availability {
   claim every day: Date {
     @seasons.is_start_weekday(day) == @rules.is_start_weekday(day)
   }
+  claim every day: Date { @seasons.is_end_weekday(day) == @rules.is_end_weekday(day) }
 
 pub fn Availability.new(take rules: Rules) -> Availability fails InvalidRules {
   claim succeeds == (old rules).is_valid()
@@ -83,7 +84,7 @@ pub fn Availability.soonest_end(self, first: Date) -> Date? {
   // Only the minimum lengths and the weekday can be put right by ending later. So if the first day
   // that meets those is refused, every later one is as well.
   shortest = try first.plus_days(max(@rules.min_days - 1, @seasons.min_nights_on(first)))
-  last = try next_on(shortest, @rules.end_weekdays)
+  last = try @seasons.next_end_day(shortest)
   if @range_refusal(first, last) is none { last } else { none }
 }
 
@@ -105,7 +106,7 @@ pub fn Availability.range_refusal(self, first: Date, last: Date) -> Reason? {
   if length < @rules.min_days { return :too_short(@rules.min_days) }
   if @rules.max_days is some(most) and length > most { return :too_long(most) }
   if @nights_refusal(first, length - 1) is some(reason) { return reason }
-  if not is_on(last, @rules.end_weekdays) { return :not_an_end_weekday }
+  if not @seasons.is_end_weekday(last) { return :not_an_end_weekday }
   none
 }
 
@@ -157,19 +158,4 @@ fn Availability.first_blocked(self, first: Date, last: Date) -> Date? {
   from = first.day_number()
   next = try @blocked.get(@blocked.partition_point(number => number < from))
   if next <= last.day_number() { Date.from_day_number(next) } else { none }
-}
-
-// Returns the first day from `from` on that's one of these weekdays, unless the calendar ends
-// first.
-fn next_on(from: Date, weekdays: [Weekday]) -> Date? {
-  claim if result is some(next) { falls_on(next, weekdays) and not precedes(next, from) }
-  claim every day: Date {
-    if falls_on(day, weekdays) and not precedes(day, from) {
-      result is some(next) and not precedes(day, next)
-    }
-  }
-
-  from_weekday = from.weekday()
-  wait = try weekdays.map(weekday => (weekday.number - from_weekday).floor_mod(7)).min()
-  from.plus_days(wait)
 }

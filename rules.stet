@@ -154,7 +154,7 @@ pub spec fn Rules.allows(self, first: Date, last: Date) -> Bool {
     and @is_in_period(first)
     and @is_in_period(last)
     and @is_start_weekday(first)
-    and falls_on(last, @end_weekdays)
+    and @is_end_weekday(last)
     and every day in @blocked { not is_within(day, first, last) }
     and (if @stay_terms is some(terms) { terms.allows(first, last) })
 }
@@ -171,6 +171,11 @@ pub spec fn Rules.min_nights_on(self, arrival: Date) -> Int {
 pub spec fn Rules.is_start_weekday(self, day: Date) -> Bool {
   terms = @stay_terms else return falls_on(day, @start_weekdays)
   falls_on(day, stay.start_weekdays_under(terms.seasons, @start_weekdays, day))
+}
+
+pub spec fn Rules.is_end_weekday(self, day: Date) -> Bool {
+  terms = @stay_terms else return falls_on(day, @end_weekdays)
+  falls_on(day, stay.end_weekdays_under(terms.seasons, @end_weekdays, day))
 }
 
 pub spec fn Rules.is_booked(self, night: Date) -> Bool {
@@ -201,7 +206,7 @@ pub spec fn Rules.explains_end(self, reason: Reason, first: Date, last: Date) ->
     :too_many_nights(most) => @stay_terms is some(terms)
       and terms.max_nights == some(most)
       and night_count(first, last) > most
-    :not_an_end_weekday => not falls_on(last, @end_weekdays)
+    :not_an_end_weekday => not @is_end_weekday(last)
     else => @explains_day(reason, last)
   }
 }

@@ -22,6 +22,8 @@ pub data Season {
   // These two are for a stay that arrives in the season. With no weekdays, none can.
   min_nights: Int? = none,
   start_weekdays: List<Weekday>? = none,
+  // This is for a stay that departs in the season, wherever it arrived.
+  end_weekdays: List<Weekday>? = none,
 }
 
 internal fn StayTerms.mistake(self) -> InvalidRules? {
@@ -81,6 +83,12 @@ pub spec fn start_weekdays_under(seasons: [Season], year_round: [Weekday], day: 
   season = seasons.last() else return year_round
   if season.covers(day) and season.start_weekdays is some(weekdays) { return weekdays }
   start_weekdays_under(seasons[..seasons.size - 1], year_round, day)
+}
+
+pub spec fn end_weekdays_under(seasons: [Season], year_round: [Weekday], day: Date) -> [Weekday] {
+  season = seasons.last() else return year_round
+  if season.covers(day) and season.end_weekdays is some(weekdays) { return weekdays }
+  end_weekdays_under(seasons[..seasons.size - 1], year_round, day)
 }
 
 pub spec fn Season.covers(self, day: Date) -> Bool { is_within(day, @first, @last) }

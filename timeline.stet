@@ -39,6 +39,9 @@ pub fn Timeline.set<T: Owned + Copy>(edit self, first: DayNumber, last: DayNumbe
   @changes.insert(at, Change { from: first, value })
 }
 
+// Returns the days on which the value may differ from that of the day before.
+pub fn Timeline.change_days(self) -> List<Int> { @changes.map(change => change.from) }
+
 // Counts the changes on this day or before it.
 fn Timeline.changes_through(self, day: Int) -> Int {
   claim 0 <= result <= @changes.size

@@ -41,7 +41,7 @@ type Bookings = List<Span> where it.size <= 4
 // An empty list closes the season.
 type OpenWeekdays = List<Weekday> where it.size <= 4
 
-data Spell { span: Span, min_nights: Nights?, start_on: OpenWeekdays? }
+data Spell { span: Span, min_nights: Nights?, start_on: OpenWeekdays?, end_on: OpenWeekdays? }
 
 fn Spell.season(self, window: Window) -> Season {
   Season {
@@ -49,6 +49,7 @@ fn Spell.season(self, window: Window) -> Season {
     last: window.date(@span.last()),
     min_nights: @min_nights.map(nights => Int(nights)),
     start_weekdays: @start_on.map(weekdays => copy weekdays[..]),
+    end_weekdays: @end_on.map(weekdays => copy weekdays[..]),
   }
 }
 
@@ -148,7 +149,7 @@ fn Terms.allows(self, first: Day, last: Day) -> Bool {
   length >= @min_days
     and (if @lengths is some(lengths) { length < @min_days + lengths } else { true })
     and @is_start_weekday(first)
-    and not @no_end_on.has(first_week[(last - 1) % 7])
+    and @is_end_weekday(last)
     and (if @letting is some(letting) { letting.allows(first, last) } else { true })
 }
 
@@ -160,6 +161,16 @@ fn Terms.is_start_weekday(self, day: Day) -> Bool {
   }
 
   not @no_start_on.has(weekday)
+}
+
+fn Terms.is_end_weekday(self, day: Day) -> Bool {
+  weekday = first_week[(day - 1) % 7]
+  if @letting is some(letting)
+      and letting.spells_on(day).filter_map(spell => spell.end_on).last() is some(open) {
+    return open.has(weekday)
+  }
+
+  not @no_end_on.has(weekday)
 }
 
 fn Terms.is_booked(self, night: Int) -> Bool {

@@ -243,3 +243,86 @@ test "a season may be in the past, but needs a night and its dates in order" {
     Season { first: august(31), last: july(1) },
   ])) fails :season_ends_before_it_begins
 }
+
+fn summer() -> Season {
+  Season {
+    first: july(10),
+    last: august(28),
+    min_nights: 7,
+    start_weekdays: [:saturday],
+    end_weekdays: [:saturday],
+  }
+}
+
+test "the arrival decides the minimum, and the departure the end weekdays" {
+  rules = two_to_fourteen([summer()])
+  expect says(Picker(rules), july(12)) == "a range can't start on this weekday"
+  expect arriving(july(8), rules).soonest_end() == july(10)
+
+  into_summer = arriving(july(9), rules)
+  expect says(into_summer, july(10)) == "a stay has to be at least 2 nights long"
+  expect says(into_summer, july(11)) == "a range can't end on this weekday"
+  expect into_summer.soonest_end() == july(17)
+
+  out_of_summer = arriving(august(28), rules)
+  expect says(out_of_summer, september(3)) == "a stay has to be at least 7 nights long"
+  expect says(out_of_summer, september(each(4, 5, 11))) == "available"
+  expect says(out_of_summer, september(12)) == "a stay can be at most 14 nights long"
+}
+
+test "an arrival isn't offered if a booking comes before the next season's end weekday" {
+  terms = StayTerms {
+    min_nights: 2,
+    max_nights: 14,
+    bookings: [booking(15, 20)],
+    seasons: [summer()],
+  }
+
+  expect says(Picker(cottage(terms)), july(8)) == "available"
+  expect says(Picker(cottage(terms)), july(9)) == "no allowed range starts on this day"
+}
+
+test "a season with no weekdays closes its dates, unless a later one opens them" {
+  closed = Season { first: july(17), last: july(17), start_weekdays: [], end_weekdays: [] }
+  rules = two_to_fourteen([summer(), closed])
+  expect says(Picker(rules), july(17)) == "a range can't start on this weekday"
+  expect arriving(july(10), rules).soonest_end() == july(24)
+  expect says(Picker(rules), july(9)) == "no allowed range starts on this day"
+
+  (hidden, plain) = (two_to_fourteen([closed, summer()]), two_to_fourteen([summer()]))
+  expect Picker(hidden).grids() == Picker(plain).grids()
+  arrival = july(each(9, 10))
+  expect arriving(arrival, hidden).grids() == arriving(arrival, plain).grids()
+}
+
+test "a season leaves what it doesn't give to the seasons before it" {
+  rules = two_to_fourteen([summer(), Season { first: july(24), last: july(31), min_nights: 3 }])
+  expect says(Picker(rules), july(26)) == "a range can't start on this weekday"
+
+  picker = arriving(july(24), rules)
+  expect says(picker, july(26)) == "a stay has to be at least 3 nights long"
+  expect says(picker, july(27)) == "a range can't end on this weekday"
+  expect picker.soonest_end() == july(31)
+}
+
+test "a season's end weekday may come before the year-round one" {
+  open_day = Season { first: july(7), last: july(7), end_weekdays: [:wednesday] }
+  rules = Rules { ..two_to_fourteen([open_day]), end_weekdays: [:saturday] }
+  expect arriving(july(2), rules).soonest_end() == july(7)
+}
+
+test "the soonest end is found beyond a closed season, unless that runs to the calendar's end" {
+  (last, soonest) =
+    each<(Date, Date?)>((date("9999-12-30"), date("9999-12-31")), (date("9999-12-31"), none))
+  closed = Season { first: date("0000-01-01"), last, end_weekdays: [] }
+  var picker = Picker(cottage(StayTerms { seasons: [closed] }))
+  _ = picker.click(july(5))
+  expect picker.soonest_end() == soonest
+}
+
+test "a new season drops a stay, and names the end at fault" {
+  var picker = Picker(two_to_fourteen([]))
+  picker.choose(stay(8, 12))
+  expect picker.set_rules(two_to_fourteen([summer()])).map(fault => "{fault}")
+    == "last day, 2027-07-12: a range can't end on this weekday"
+}
