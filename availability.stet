@@ -70,7 +70,7 @@ pub fn Availability.start_refusal(self, day: Date) -> Reason? {
   claim if result is some(reason) { @rules.leads_at_start(reason, day) }
 
   if @first_day_refusal(day) is some(reason) { return reason }
-  if @soonest_end(day) is none { return :no_possible_end }
+  if @first_fitting_end(day) is none { return :no_possible_end }
   none
 }
 
@@ -81,11 +81,16 @@ pub fn Availability.soonest_end(self, first: Date) -> Date? {
     if @rules.allows(first, last) { result is some(soonest) and not precedes(last, soonest) }
   }
 
+  if @first_day_refusal(first) is none { @first_fitting_end(first) } else { none }
+}
+
+// The same, for a first day that has no fault of its own.
+fn Availability.first_fitting_end(self, first: Date) -> Date? {
   // Only the minimum lengths and the weekday can be put right by ending later. So if the first day
   // that meets those is refused, every later one is as well.
   shortest = try first.plus_days(max(@rules.min_days - 1, @seasons.min_nights_on(first)))
   last = try @seasons.next_end_day(shortest)
-  if @range_refusal(first, last) is none { last } else { none }
+  if @last_day_refusal(first, last) is none { last } else { none }
 }
 
 // Returns why this range isn't allowed, or none if it is. The first day's faults come first.
@@ -94,7 +99,11 @@ pub fn Availability.range_refusal(self, first: Date, last: Date) -> Reason? {
   claim if result is some(reason) { @rules.explains_range(reason, first, last) }
   claim if result is some(reason) { @rules.leads_for_range(reason, first, last) }
 
-  if @first_day_refusal(first) is some(reason) { return reason }
+  @first_day_refusal(first) else @last_day_refusal(first, last)
+}
+
+// Returns why a range can't end on `last`, supposing that it can start on `first`.
+fn Availability.last_day_refusal(self, first: Date, last: Date) -> Reason? {
   if @day_refusal(last) is some(reason) { return reason }
   if @booked.first_from(first) is some(night) and night.is_before(last) {
     return :night_booked(night)

@@ -8,7 +8,7 @@ pub type Seasons {
   min_nights: Timeline<Int>,
   start_weekdays: Timeline<List<Weekday>>,
   end_weekdays: Timeline<List<Weekday>>,
-  // Days with an end weekday, in order, among them the first after each change of those weekdays.
+  // The first day with an end weekday between each change of those weekdays and the next, in order.
   // They let a search skip any number of closed seasons.
   reopenings: List<DayNumber>,
 }
@@ -51,28 +51,27 @@ pub fn Seasons.next_end_day(self, from: Date) -> Date? {
     }
   }
 
-  soon = next_if_open(from, @end_weekdays)
+  if next_before_change(from, @end_weekdays) is some(day) { return day }
   number = from.day_number()
-  reopening = @reopenings.get(@reopenings.partition_point(day => day < number)) else return soon
-  if soon is some(day) and day.day_number() < reopening {
-    day
-  } else {
-    Date.from_day_number(reopening)
-  }
+  Date.from_day_number(try @reopenings.get(@reopenings.partition_point(day => day < number)))
 }
 
 fn reopenings(weekdays: Timeline<List<Weekday>>) -> List<DayNumber> {
-  weekdays.change_days()
-    .filter_map(
-      day => next_if_open(Date.from_day_number(try DayNumber.of(day)), weekdays)?.day_number()
-    )
-    .sorted()
+  var days = List<DayNumber>()
+  for change in weekdays.change_days() {
+    from = DayNumber.of(change) else continue
+    if next_before_change(Date.from_day_number(from), weekdays) is some(day) {
+      days.push(day.day_number())
+    }
+  }
+
+  days.sorted()
 }
 
-// Returns the next day by the weekdays that are in force on `from`, unless a change has closed it.
-fn next_if_open(from: Date, weekdays: Timeline<List<Weekday>>) -> Date? {
+// Returns the first open day from `from` on, unless the weekdays change before it comes.
+fn next_before_change(from: Date, weekdays: Timeline<List<Weekday>>) -> Date? {
   day = try next_on(from, weekdays.on(from.day_number()))
-  if is_open(day, weekdays) { day } else { none }
+  if weekdays.is_steady(from.day_number(), day.day_number()) { day } else { none }
 }
 
 // Returns the first day from `from` on that's one of these weekdays, unless the calendar ends
@@ -86,8 +85,12 @@ fn next_on(from: Date, weekdays: [Weekday]) -> Date? {
   }
 
   from_weekday = from.weekday()
-  wait = try weekdays.map(weekday => (weekday.number - from_weekday).floor_mod(7)).min()
-  from.plus_days(wait)
+  for wait in 0..7 {
+    number = (from_weekday + wait - 1) % 7 + 1
+    if weekdays.any(weekday => weekday.number == number) { return from.plus_days(wait) }
+  }
+
+  none
 }
 
 fn is_open(day: Date, weekdays: Timeline<List<Weekday>>) -> Bool {

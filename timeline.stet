@@ -39,6 +39,11 @@ pub fn Timeline.set<T: Owned + Copy>(edit self, first: DayNumber, last: DayNumbe
   @changes.insert(at, Change { from: first, value })
 }
 
+// Whether the value has no change between these days.
+pub fn Timeline.is_steady(self, first: Int, last: Int) -> Bool {
+  @changes_through(first) == @changes_through(last)
+}
+
 // Returns the days on which the value may differ from that of the day before.
 pub fn Timeline.change_days(self) -> List<Int> { @changes.map(change => change.from) }
 
