@@ -1,7 +1,8 @@
 // Compares the picker with a slow model that tries every range. The model knows a day only as its
 // number in a window of 31 days, and does no date arithmetic of the package's or of std's.
 import rangepicker {
-  Booking, DateRange, Fault, Period, Picker, RangeEnd, Rules, Season, Selection, StayTerms, Weekday,
+  Reason, Booking, DateRange, Fault, Period, Picker, RangeEnd, Rules, Season, Selection, StayTerms,
+  Weekday,
 }
 import time { Date }
 
@@ -342,5 +343,74 @@ test "every cell agrees with the model after every step" (terms: Terms, steps: L
     }
 
     expect_same_cells(picker, model, window)
+  }
+}
+
+// The reasons, in the ticket's order, under terms that have no limits in days and no period.
+fn Terms.departure_reason(
+  self,
+  letting: Letting,
+  arrival: Day,
+  departure: Day,
+  window: Window,
+) -> Reason? {
+  if @blocked.has(departure) { return :blocked }
+  for night in arrival..departure {
+    if letting.is_booked(night) { return :night_booked(window.date(night)) }
+  }
+
+  for day in arrival..departure {
+    if @blocked.has(day) { return :crosses_blocked(window.date(day)) }
+  }
+
+  (nights, least) = (departure - arrival, letting.min_nights_on(arrival))
+  if nights < least { return :too_few_nights(least) }
+  if letting.lengths is some(lengths) and nights >= letting.min_nights + lengths {
+    return :too_many_nights(letting.min_nights + lengths - 1)
+  }
+
+  if @is_end_weekday(departure) { none } else { :not_an_end_weekday }
+}
+
+fn Terms.arrival_reason(self, day: Day, window: Window) -> Reason? {
+  if @blocked.has(day) { return :blocked }
+  if @is_booked(day) { return :night_booked(window.date(day)) }
+  if not @is_start_weekday(day) { return :not_a_start_weekday }
+  if @can_start(day) { none } else { :no_possible_end }
+}
+
+// Generated terms often allow nothing, so here the stay terms do nearly all of the refusing.
+test "every arrival and departure has the model's reason" (
+  letting: Letting,
+  blocked: Day?,
+  no_end_on: ClosedWeekdays,
+) {
+  window = each(Window.all)
+  terms = Terms {
+    today: 1,
+    period: :any_time,
+    limits: none,
+    blocked: if blocked is some(day) { [day] } else { [] },
+    min_days: 1,
+    lengths: none,
+    no_start_on: [],
+    no_end_on,
+    letting,
+  }
+
+  var picker = Picker(terms.rules(window))
+  for arrival in 1..=31 {
+    picker.clear()
+    expect picker.refusal(window.date(arrival)) == terms.arrival_reason(arrival, window)
+    if picker.click(window.date(arrival)) is :refused(_) { continue }
+
+    var soonest: Date? = none
+    for departure in reverse arrival..=31 {
+      reason = terms.departure_reason(letting, arrival, departure, window)
+      expect picker.refusal(window.date(departure)) == reason
+      if reason is none { soonest = window.date(departure) }
+    }
+
+    expect picker.soonest_end() == soonest
   }
 }
