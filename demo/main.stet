@@ -1,21 +1,32 @@
 // Books a cottage. Each argument is an event: a date to click, hover:DATE, or a key such as
 // page_down. The calendar is drawn after the last one.
-import rangepicker { Cell, Key, MonthGrid, Outcome, Picker, Rules }
+import rangepicker { Booking, Cell, Key, MonthGrid, Outcome, Picker, Rules, Season, StayTerms }
 import time { Date }
 
 fn july(day: Int) -> Date { Date.of(2027, 7, day) else panic("July has that day") }
 
-// Stays are of 3 to 14 nights, and guests come and go on Mondays, Fridays and Saturdays. A real
-// program would take today's date from its user's time zone.
+// Stays are of 3 to 14 nights, and guests come and go on Mondays, Fridays and Saturdays. High
+// summer is let by the week. A real program would take today's date from its user's time zone.
 fn cottage_rules() -> Rules {
+  high_summer = Season {
+    first: july(24),
+    last: Date.of(2027, 8, 28) else panic("August has that day"),
+    min_nights: 7,
+    start_weekdays: [:saturday],
+    end_weekdays: [:saturday],
+  }
+
   Rules {
     today: july(2),
     period: :future,
-    blocked: july(20).through(july(22)),
-    min_days: 4,
-    max_days: 15,
     start_weekdays: [:monday, :friday, :saturday],
     end_weekdays: [:monday, :friday, :saturday],
+    stay_terms: StayTerms {
+      min_nights: 3,
+      max_nights: 14,
+      bookings: [Booking { arrival: july(19), departure: july(24) }],
+      seasons: [high_summer],
+    },
   }
 }
 
@@ -37,7 +48,7 @@ fn send(edit picker: Picker, event: Str) -> Outcome? {
 fn describe(outcome: Outcome) -> Text {
   match outcome {
     :started(first) => "Arriving on {first}."
-    :finished(range) => "Staying {range}, for {range.days() - 1} nights."
+    :finished(range) => "Staying {range}, for {range.nights()} nights."
     :refused(reason) => "Refused: {reason}."
   }
 }
@@ -47,7 +58,10 @@ fn draw_cell(cell: Cell) -> Text {
   number = "{cell.date.day}".pad_start(2)
   if cell.is_chosen { return "{focus}[{number}]" }
   if cell.is_previewed { return "{focus}({number})" }
-  if cell.is_available() { "{focus} {number}*" } else { "{focus} {number} " }
+
+  before = if cell.is_night_before_booked { "=" } else { " " }
+  after = if cell.is_available() { "*" } else if cell.is_night_booked { "=" } else { " " }
+  "{focus}{before}{number}{after}"
 }
 
 fn draw_month(grid: MonthGrid) {
@@ -65,6 +79,6 @@ fn main() {
   }
 
   for grid in picker.grids() { draw_month(grid) }
-  Console.print("* available  > focused  ( ) previewed  [ ] chosen")
+  Console.print("* available  > focused  ( ) previewed  [ ] chosen  = booked night")
   if picker.refusal(picker.focus()) is some(reason) { Console.print("{picker.focus()}: {reason}") }
 }
