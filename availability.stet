@@ -15,6 +15,9 @@ pub type Availability {
   seasons: Seasons,
 }
   claim @rules.min_days >= 1
+  claim if @rules.stay_terms is not none {
+    every day: Date { @rules.min_nights_on(day) >= 1 }
+  }
   claim @blocked.is_sorted()
   claim every day in @rules.blocked { @blocked.has(time.epoch_day(day)) }
   claim every number in @blocked {
@@ -86,6 +89,13 @@ pub fn Availability.soonest_end(self, first: Date) -> Date? {
 
 // The same, for a first day that has no fault of its own.
 fn Availability.first_fitting_end(self, first: Date) -> Date? {
+  proved require @rules.is_open_to_start(first)
+
+  claim if result is some(soonest) { @rules.allows(first, soonest) }
+  claim every last: Date {
+    if @rules.allows(first, last) { result is some(soonest) and not precedes(last, soonest) }
+  }
+
   // Only the minimum lengths and the weekday can be put right by ending later. So if the first day
   // that meets those is refused, every later one is as well.
   shortest = try first.plus_days(max(@rules.min_days - 1, @seasons.min_nights_on(first)))
@@ -104,6 +114,12 @@ pub fn Availability.range_refusal(self, first: Date, last: Date) -> Reason? {
 
 // Returns why a range can't end on `last`, supposing that it can start on `first`.
 fn Availability.last_day_refusal(self, first: Date, last: Date) -> Reason? {
+  proved require @rules.is_open_to_start(first)
+
+  claim (result is none) == @rules.allows(first, last)
+  claim if result is some(reason) { @rules.explains_end(reason, first, last) }
+  claim if result is some(reason) { @rules.leads_at_end(reason, first, last) }
+
   if @day_refusal(last) is some(reason) { return reason }
   if @booked.first_from(first) is some(night) and night.is_before(last) {
     return :night_booked(night)
@@ -142,6 +158,13 @@ fn Availability.nights_refusal(self, arrival: Date, nights: Int) -> Reason? {
 
 // Returns why no range can start on this day, wherever it might end.
 fn Availability.first_day_refusal(self, day: Date) -> Reason? {
+  claim (result is none) == @rules.is_open_to_start(day)
+  claim if result is some(reason) {
+    @rules.explains_start(reason, day) and not @rules.has_end(day)
+  }
+
+  claim if result is some(reason) { @rules.leads_at_start(reason, day) }
+
   if @day_refusal(day) is some(reason) { return reason }
   if @is_booked(day) { return :night_booked(day) }
   if not @seasons.is_start_weekday(day) { return :not_a_start_weekday }

@@ -14,7 +14,21 @@ pub fn BookedNights.new(bookings: [Booking]) -> BookedNights {
   }
 
   var runs = List<Booking>()
-  for booking in bookings.sorted_by(booking => booking.arrival.day_number()) {
+  by_arrival = bookings.sorted_by(booking => booking.arrival.day_number())
+  for at, booking in by_arrival {
+    invariant are_in_order(runs)
+    invariant every run in runs {
+      precedes(run.arrival, run.departure) and by_arrival[..at].has(run)
+    }
+
+    invariant every done in by_arrival[..at] {
+      if precedes(done.arrival, done.departure) {
+        any run in runs {
+          not precedes(done.arrival, run.arrival) and not precedes(run.departure, done.departure)
+        }
+      }
+    }
+
     // A booking adds nothing if it takes no night, or lies inside the latest run.
     if not booking.arrival.is_before(booking.departure) { continue }
     if runs.last() is some(run) and not run.departure.is_before(booking.departure) { continue }

@@ -61,11 +61,8 @@ pub type Picker {
   }
   // Nor a stay of no nights, or one that overlaps somebody else's.
   claim if @selection is :finished(range) and @availability.rules.stay_terms is some(terms) {
-    range.first < range.last and every booking in terms.bookings {
-      booking.departure <= range.first
-        or range.last <= booking.arrival
-        or booking.arrival == booking.departure
-    }
+    precedes(range.first, range.last)
+      and every booking in terms.bookings { booking.is_clear_of(range.first, range.last) }
   }
   // Nothing stays chosen once `earliest` has overtaken `latest`.
   claim if @availability.rules.has_crossed_limits() { @selection is :nothing }

@@ -243,14 +243,16 @@ pub spec fn Rules.leads_at_end(self, reason: Reason, first: Date, last: Date) ->
 
 // The same for a whole range, where a fault of the first day itself comes before any of the last.
 pub spec fn Rules.leads_for_range(self, reason: Reason, first: Date, last: Date) -> Bool {
-  if @is_in_period(first)
-      and not @blocked.has(first)
-      and not @is_booked(first)
-      and @is_start_weekday(first) {
+  if @is_open_to_start(first) {
     @explains_end(reason, first, last) and @leads_at_end(reason, first, last)
   } else {
     @explains_start(reason, first) and @leads_at_start(reason, first)
   }
+}
+
+// Whether a first day has no fault of its own. It may still have no allowed end.
+pub spec fn Rules.is_open_to_start(self, day: Date) -> Bool {
+  @is_in_period(day) and not @blocked.has(day) and not @is_booked(day) and @is_start_weekday(day)
 }
 
 // Of two blocked days that a range crosses, or two booked nights that it takes, the earlier one is

@@ -2,6 +2,7 @@
 // just once, so an answer takes a binary search, however many there are and however they overlap.
 import time { Date, DayNumber }
 import ./rules { Rules, Weekday, falls_on, precedes }
+import ./stay
 import ./timeline { Timeline }
 
 pub type Seasons {
@@ -12,6 +13,9 @@ pub type Seasons {
   // They let a search skip any number of closed seasons.
   reopenings: List<DayNumber>,
 }
+  claim @reopenings.is_sorted()
+  claim are_open(@reopenings, @end_weekdays)
+  claim leave_none_out(@reopenings, @end_weekdays)
 
 pub fn Seasons.new(rules: Rules) -> Seasons {
   proved require rules.is_valid()
@@ -25,7 +29,22 @@ pub fn Seasons.new(rules: Rules) -> Seasons {
   var start_weekdays = Timeline<List<Weekday>>.new(rules.start_weekdays)
   var end_weekdays = Timeline<List<Weekday>>.new(rules.end_weekdays)
   if rules.stay_terms is some(terms) {
-    for season in terms.seasons {
+    for at, season in terms.seasons {
+      invariant every day: Date {
+        min_nights.on(day.day_number())
+          == stay.min_nights_under(terms.seasons[..at], terms.min_nights, day)
+      }
+
+      invariant every day: Date {
+        start_weekdays.on(day.day_number())
+          == stay.start_weekdays_under(terms.seasons[..at], rules.start_weekdays, day)
+      }
+
+      invariant every day: Date {
+        end_weekdays.on(day.day_number())
+          == stay.end_weekdays_under(terms.seasons[..at], rules.end_weekdays, day)
+      }
+
       (first, last) = (season.first.day_number(), season.last.day_number())
       if season.min_nights is some(nights) { min_nights.set(first, last, nights) }
       if season.start_weekdays is some(weekdays) { start_weekdays.set(first, last, weekdays) }
@@ -53,23 +72,36 @@ pub fn Seasons.next_end_day(self, from: Date) -> Date? {
 
   if next_before_change(from, @end_weekdays) is some(day) { return day }
   number = from.day_number()
+  proof @end_weekdays.has_latest_change(number)
   Date.from_day_number(try @reopenings.get(@reopenings.partition_point(day => day < number)))
 }
 
 fn reopenings(weekdays: Timeline<List<Weekday>>) -> List<DayNumber> {
-  var days = List<DayNumber>()
-  for change in weekdays.change_days() {
-    from = DayNumber.of(change) else continue
-    if next_before_change(Date.from_day_number(from), weekdays) is some(day) {
-      days.push(day.day_number())
-    }
-  }
+  claim result.is_sorted() and are_open(result, weekdays) and leave_none_out(result, weekdays)
 
-  days.sorted()
+  weekdays.change_days()
+    .filter_map(change => next_before_change(Date.from_day_number(change), weekdays)?.day_number())
+    .sorted()
 }
 
 // Returns the first open day from `from` on, unless the weekdays change before it comes.
 fn next_before_change(from: Date, weekdays: Timeline<List<Weekday>>) -> Date? {
+  claim if result is some(next) {
+    is_open(next, weekdays)
+      and not precedes(next, from)
+      and weekdays.is_steady(from.day_number(), next.day_number())
+  }
+
+  claim every day: Date {
+    if is_open(day, weekdays) and not precedes(day, from) {
+      if result is some(next) {
+        not precedes(day, next)
+      } else {
+        not weekdays.is_steady(from.day_number(), day.day_number())
+      }
+    }
+  }
+
   day = try next_on(from, weekdays.on(from.day_number()))
   if weekdays.is_steady(from.day_number(), day.day_number()) { day } else { none }
 }
@@ -85,15 +117,28 @@ fn next_on(from: Date, weekdays: [Weekday]) -> Date? {
   }
 
   from_weekday = from.weekday()
-  for wait in 0..7 {
-    number = (from_weekday + wait - 1) % 7 + 1
-    if weekdays.any(weekday => weekday.number == number) { return from.plus_days(wait) }
-  }
-
-  none
+  soonest = try weekdays.min_by(weekday => (weekday.number - from_weekday).floor_mod(7))
+  from.plus_days((soonest.number - from_weekday).floor_mod(7))
 }
 
 fn is_open(day: Date, weekdays: Timeline<List<Weekday>>) -> Bool {
   number = day.weekday()
   weekdays.on(day.day_number()).any(weekday => weekday.number == number)
+}
+
+spec fn are_open(days: [DayNumber], weekdays: Timeline<List<Weekday>>) -> Bool {
+  every number in days { is_open(Date.from_day_number(number), weekdays) }
+}
+
+// Whether the first open day between each change and the next is among `days`.
+spec fn leave_none_out(days: [DayNumber], weekdays: Timeline<List<Weekday>>) -> Bool {
+  every change in weekdays.change_days() {
+    every day: Date {
+      if is_open(day, weekdays)
+          and change <= time.epoch_day(day)
+          and weekdays.is_steady(change, day.day_number()) {
+        any number in days { change <= number <= time.epoch_day(day) }
+      }
+    }
+  }
 }

@@ -65,6 +65,11 @@ pub spec fn StayTerms.has_mistake(self, mistake: InvalidRules) -> Bool {
 }
 
 pub spec fn StayTerms.allows(self, arrival: Date, departure: Date) -> Bool {
+  // An allowed stay overlaps no booking, or else both would take the night of the later arrival.
+  claim if result and precedes(arrival, departure) {
+    every booking in @bookings { booking.is_clear_of(arrival, departure) }
+  }
+
   min_nights_under(@seasons, @min_nights, arrival) <= night_count(arrival, departure)
     and (if @max_nights is some(most) { night_count(arrival, departure) <= most })
     and every night: Date {
@@ -74,6 +79,8 @@ pub spec fn StayTerms.allows(self, arrival: Date, departure: Date) -> Bool {
 
 // A term comes from the last-listed season that covers the day and gives it.
 pub spec fn min_nights_under(seasons: [Season], year_round: Int, day: Date) -> Int {
+  claim result == year_round or any season in seasons { season.min_nights == some(result) }
+
   season = seasons.last() else return year_round
   if season.covers(day) and season.min_nights is some(nights) { return nights }
   min_nights_under(seasons[..seasons.size - 1], year_round, day)
@@ -98,6 +105,13 @@ pub spec fn StayTerms.is_booked(self, night: Date) -> Bool {
 }
 
 pub spec fn Booking.takes(self, night: Date) -> Bool { is_night_of(night, @arrival, @departure) }
+
+// Whether one party has left by the day that the other comes, or the booking takes no night.
+pub spec fn Booking.is_clear_of(self, arrival: Date, departure: Date) -> Bool {
+  not precedes(arrival, @departure)
+    or not precedes(@arrival, departure)
+    or not precedes(@arrival, @departure)
+}
 
 // A night has the date of the day on which it begins.
 pub spec fn is_night_of(night: Date, arrival: Date, departure: Date) -> Bool {

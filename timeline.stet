@@ -2,7 +2,7 @@
 import time { DayNumber }
 
 // The value holds from this day until the next change.
-data Change<T: Owned> { from: Int, value: T }
+data Change<T: Owned> { from: DayNumber, value: T }
 
 pub type Timeline<T: Owned> { at_first: T, changes: List<Change<T>> }
   claim every later, change in @changes {
@@ -32,10 +32,10 @@ pub fn Timeline.set<T: Owned + Copy>(edit self, first: DayNumber, last: DayNumbe
     }
   }
 
-  afterward = Change<T> { from: last + 1, value: @on(last + 1) }
+  afterward = copy @on(last + 1)
   at = @changes_through(first - 1)
   @changes.remove_range(at, @changes_through(last + 1))
-  @changes.insert(at, afterward)
+  if DayNumber.of(last + 1) is some(from) { @changes.insert(at, Change { from, value: afterward }) }
   @changes.insert(at, Change { from: first, value })
 }
 
@@ -45,7 +45,7 @@ pub fn Timeline.is_steady(self, first: Int, last: Int) -> Bool {
 }
 
 // Returns the days on which the value may differ from that of the day before.
-pub fn Timeline.change_days(self) -> List<Int> { @changes.map(change => change.from) }
+pub fn Timeline.change_days(self) -> List<DayNumber> { @changes.map(change => change.from) }
 
 // Counts the changes on this day or before it.
 fn Timeline.changes_through(self, day: Int) -> Int {
@@ -53,4 +53,13 @@ fn Timeline.changes_through(self, day: Int) -> Int {
   claim every at, change in @changes { (at < result) == (change.from <= day) }
 
   @changes.partition_point(change => change.from <= day)
+}
+
+// If the value changes between two days, there's a last time that it does.
+pub proof fn Timeline.has_latest_change(self, first: Int) {
+  claim every last: DayNumber {
+    if first <= last and not @is_steady(first, last) {
+      any change in @change_days() { first < change <= last and @is_steady(change, last) }
+    }
+  }
 }
