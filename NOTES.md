@@ -30,7 +30,7 @@
 - When new rules rule out a finished range, all of it is dropped, even if only its last day is at fault.
 - New rules never move the focus.
 - With stay terms, a range is a stay, which takes the night of each of its days but the last. So it may end on the day that a booking begins, or begin on the day that one ends. A blocked day is closed even for a departure.
-- The limits in days apply beside the limits in nights, and no season loosens them. Limits in days and nights that leave no length between them are valid, and allow no stay.
+- The limits in days apply beside the limits in nights, and no season loosens them. Limits in days and nights that contradict each other are valid, and allow no stay.
 - A stay's minimum of nights and its start weekdays go by its arrival date, and its end weekdays by its departure date. Each comes from the last-listed season that covers the date and gives it, or else from the year-round rules.
 - A season with an empty list of weekdays, or a minimum above the maximum, is valid. A stay may still run through it.
 - A cell says whether its night and the night before are booked even if its day is past, blocked or outside the limits.

@@ -27,7 +27,7 @@ fn main() {
 }
 ```
 
-demo/main.stet is a small program that draws the grids as text. Its arguments are clicks, hovers and keys:
+demo/main.stet is a small program that draws the grids as text, for a cottage that's let by the night. Its arguments are clicks, hovers and keys:
 
     stet build demo/main.stet -o tmp/demo
     tmp/demo 2027-07-09 hover:2027-07-16
@@ -42,10 +42,46 @@ demo/main.stet is a small program that draws the grids as text. Its arguments ar
 | `blocked` | Days that no range may include, even as its last, in any order | none |
 | `min_days`, `max_days` | Limits on the length. **Both ends count,** so three nights are four days | 1, none |
 | `start_weekdays`, `end_weekdays` | The weekdays on which a range may start and end | all |
+| `stay_terms` | Terms for letting by the night, as below | none |
 
-`Picker(rules, months_shown: 1, week_start: :monday)` fails with `InvalidRules` if `min_days` is below 1, `max_days` is below `min_days`, or a list of weekdays is empty. No date makes rules invalid.
+`Picker(rules, months_shown: 1, week_start: :monday)` fails with `InvalidRules` if `min_days` is below 1, `max_days` is below `min_days`, or one of these two lists of weekdays is empty. The passing of time never makes rules invalid.
 
 Valid rules may still allow no range, and then every day is unavailable. For example, Saturday to Saturday is eight days, so it can't be had with `max_days: 7`. Nor is there a range if `latest` is before `earliest`, as when a day's notice overtakes the end of a season.
+
+## Letting by the night
+With `stay_terms`, a range is a stay. Its first day is the arrival and its last the departure, and it takes the night of each of its days but the last. `range.nights()` counts them. All the rules above still apply, so limits in days count both ends, and a blocked day is closed even for a departure. List other guests' stays as bookings, and not as blocked days.
+
+```stet
+import time { Date }
+import local/rangepicker { Booking, Picker, Rules, Season, StayTerms }
+
+fn july(day: Int) -> Date { Date.of(2027, 7, day) else panic("July has that day") }
+
+fn main() {
+  terms = StayTerms {
+    min_nights: 2,
+    bookings: [Booking { arrival: july(3), departure: july(10) }],
+    seasons: [Season { first: july(10), last: july(31), min_nights: 7 }],
+  }
+
+  var picker = Picker(Rules { today: july(1), period: :future, stay_terms: terms })
+  Console.print("{picker.click(july(3))}")  // refused(the night of 2027-07-03 is booked)
+  _ = picker.click(july(10))
+  if picker.soonest_end() is some(day) { Console.print("{day}") }  // 2027-07-17
+}
+```
+
+| Field | Meaning | Default |
+|-|-|-|
+| `min_nights`, `max_nights` | The year-round limits on a stay's nights | 1, none |
+| `bookings` | Each has an `arrival` and a `departure`, and no stay may take one of its nights. So a stay may end as a booking begins, or begin as one ends. They may overlap and be in any order, and one with equal dates takes no night | none |
+| `seasons` | Each runs from `first` through `last`, and may give `min_nights`, `start_weekdays` and `end_weekdays` | none |
+
+What a season gives replaces the year-round rule, whether it's stricter or looser. The arrival date decides the minimum and the start weekdays, and the departure date decides the end weekdays. Where seasons overlap, each of the three comes from the last-listed one that gives it. An empty list closes a season to arrivals or to departures, though a stay may run through it. If its minimum is above `max_nights`, nobody can arrive under it.
+
+Terms fail with `InvalidRules` if a `min_nights` is below 1, `max_nights` is below the year-round minimum, or a booking or a season ends before it begins. They add three cases of `Reason`: `:night_booked(date)`, `:too_few_nights(n)` and `:too_many_nights(n)`.
+
+With 5,000 bookings and 500 seasons, taking the rules and drawing a year takes a millisecond or two. If you have tens of thousands of seasons, list them in date order where you can, since they're much slower to take in otherwise.
 
 ## Events
 | Call | What it does |
@@ -61,24 +97,25 @@ Valid rules may still allow no range, and then every day is unavailable. For exa
 A `Fault` tells a form which field to mark. It has the `end` at fault (`:first` or `:last`), that end's `date` and the `reason`, and prints as "last day, 2027-07-10: this day is blocked". The first day is at fault if it wouldn't be offered as a start, even if that's only because it has no allowed end. So the last day is at fault only if another last day would do.
 
 ## What to draw
-`grids()` returns a `MonthGrid` for each shown month, with its `month`, the weekday `headings` and four to six `weeks` of seven places. A place is none outside the month, and otherwise a `Cell` with `date`, `is_today`, `is_focused`, `is_previewed`, `is_chosen`, `is_available()` and, when it's unavailable, a `reason`.
+`grids()` returns a `MonthGrid` for each shown month, with its `month`, the weekday `headings` and four to six `weeks` of seven places. A place is none outside the month, and otherwise a `Cell` with `date`, `is_today`, `is_focused`, `is_previewed`, `is_chosen`, `is_available()` and, when it's unavailable, a `reason`. It also has `is_night_booked` and `is_night_before_booked`, so that you can draw a changeover half shaded. Without stay terms, both are false.
 
 Available means that the next click on it would be accepted. While a first day waits, the days before it are judged as first days, and the rest as last days. So a chosen day can be unavailable, as the first day is when one day is too short. A `Reason` prints as English, or you can match its cases, which are in rules.stet, to word it yourself.
 
 You can also read `selection`, `range()`, `preview()`, `focus()`, `months()`, `cell(day)` and `refusal(day)`. If the minimum is long, `soonest_end()` says where the available last days begin.
 
 ## What's proved
-These hold for any rules that the picker accepts, and for every date in the years 0 to 9999. `Rules.allows` in rules.stet defines an allowed range.
+These hold for any rules that the picker accepts, and for every date in the years 0 to 9999. `Rules.allows` in rules.stet defines an allowed range, with `StayTerms.allows` in stay.stet for a stay. So they cover nights, bookings and seasons, and an end that's in another season than its start.
 - A day is available as a start exactly when some allowed end exists for it, and as an end exactly when it finishes an allowed range. A day is judged as an end just when a first day is waiting and the day isn't before it. `choose` accepts exactly the allowed ranges, and `soonest_end()` gives the earliest allowed end.
 - A finished range never includes a blocked day and keeps to all the current rules, and a first day always has an allowed end, after any events and changes of rules. `set_rules` clears a selection only if it has to.
+- A finished stay has at least one night and overlaps no booking of the current rules, even one that came in while it was being chosen.
 - A click is accepted exactly when its cell is available, and a refused one leaves the selection alone. An accepted one finishes the range if its day is judged as an end, and otherwise makes it the first day. Enter does just what a click on the focused day does.
 - The reason from a cell, a click, `choose` or `set_rules` is true. If several apply, it's the first in the order of `Reason.position` in rules.stet.
 - A `Fault` names the first day exactly when that has no allowed end, and gives the date of the end that it names. If it names the last day, some other last day would do.
 - If `latest` is before `earliest`, no day is available and nothing stays chosen.
-- A cell is marked as today, focused, previewed or chosen exactly when it is, in any month. A blocked day is never available, previewed or chosen.
+- A cell is marked as today, focused, previewed or chosen exactly when it is, in any month. A blocked day is never available, previewed or chosen. A cell says that its night, or the night before, is booked exactly when a booking takes it.
 - Each month's grid holds every one of its dates exactly once, under the right weekday. Its headings run in order from `week_start`, and it has no blank week.
 - The picker shows `months_shown` months in a row, and the focused day's month is always one of them. It opens where NOTES.md says, and each key, hover and click moves the focus and the months as this page and NOTES.md say.
-- Rules are refused as invalid in just the cases listed above, and the mistake that's named is one that they have. Apart from a `min_days` below 1, refused rules would have allowed no range. Valid rules stay valid, whatever becomes of `today`, `earliest`, `latest` and `blocked`.
+- Rules are refused as invalid in just the cases listed above, and the mistake that's named is one that they have. Apart from a `min_days` below 1, refused rules that have no stay terms would have allowed no range. Valid rules stay valid, whatever becomes of `today`, `earliest`, `latest` and `blocked`.
 - No call panics, given arguments that fit their types.
 
 The proofs take std's date arithmetic as given. They're about the values that the package returns, and not about how you draw them, or about memory, or how soon a call ends, if at all. None of these rules is left to a check at run time.
@@ -87,6 +124,7 @@ Only tested:
 - The English words of each `Reason` and `InvalidRules`, and how a range and a `Fault` print. The proofs stop at the case, such as `:in_the_past`.
 - The defaults, such as all weekdays and no maximum. The proofs start from the values that the picker is given.
 - That each `Weekday` has the right name. The proofs know a weekday by its number.
-- That the proofs' definitions mean what SPEC.md does. A model that tries every range, with no date arithmetic, is compared with the cells and the ends at fault inside one month, and across a month's end, a year's end and a leap day.
-- The largest input. A script checks all 120,000 months with 900,000 blocked days, with and without a first day waiting, and the end at fault in a range from each day. It takes about five seconds.
+- That the proofs' definitions mean what SPEC.md does. A model that tries every range, with no date arithmetic, is compared with the cells and the ends at fault inside one month, and across a month's end, a year's end and a leap day. For stays, it's compared with the reasons and the soonest ends too.
+- That rules without stay terms give the answers that they gave before there were any. The package's tests from then still pass.
+- The largest input. A script checks all 120,000 months with 900,000 blocked days, with and without a first day waiting, and the end at fault in a range from each day. It takes about five seconds. Another times a year with 5,000 bookings and 500 seasons, and checks all the months with 260,000 of each.
 - The demo.
