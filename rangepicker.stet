@@ -262,9 +262,19 @@ pub fn Picker.grid(self, month: YearMonth) -> MonthGrid {
     }
   }
 
-  weeks = layout.weeks_of(month, @week_start)
-    .map(week => layout.across(column => week[column].map(day => @cell(day))))
+  weeks = layout.weeks_of(month, @week_start).map(week => @cells_of(week))
   MonthGrid { month, headings: layout.headings(@week_start), weeks }
+}
+
+// Its claims keep a cell's workings out of the proof of `grid`, which `stet add` has to find again
+// in each user's project, with a short search.
+fn Picker.cells_of(self, week: layout.Week) -> [Cell?; 7] {
+  claim every column, place in result { place?.date == week[column] }
+  claim every place in result {
+    if place is some(cell) { cell == @cell(cell.date) }
+  }
+
+  layout.across(column => week[column].map(day => @cell(day)))
 }
 
 // Chooses the last day if a first one is waiting and this day isn't before it, and otherwise starts
