@@ -1,7 +1,7 @@
 # Notes
 
 ## Open questions
-- May a year-round list of weekdays be empty if a season gives its own, as for a cottage that opens only in summer? The ticket doesn't say, so it's still invalid. Such a cottage can list a long season with empty lists first.
+- May a gap with a blocked day in it be taken whole? The ticket for `fill_gaps` says that a gap can "always" be, and doesn't list blocked days among the rules that still apply. But SPEC.md says that a finished range never includes one. So a blocked day rules a gap out, even if it's the day that the gap opens or closes.
 
 ## What must always hold
 1. I'm offered a first day exactly when there's a last day that goes with it, even one in another season, and I never hold a first day that has no allowed end.
@@ -15,6 +15,8 @@
 9. The passing of time never makes my rules invalid.
 10. My stay never takes a booked night, even if the booking comes in while I'm choosing.
 11. Rules without stay terms are written as they were before there were any, and give the same answers.
+12. With `fill_gaps` on, a whole gap is never kept from me for being too short.
+13. Rules that don't use `fill_gaps` are written as they were before it, and give the same answers.
 
 ## Other rules
 - A picker opens on today, or on `earliest` or `latest` if today is outside them. If `latest` is before `earliest`, it opens on today. When several months are shown, the others come before that month for a `:past` period, and after it otherwise.
@@ -30,7 +32,9 @@
 - When new rules rule out a finished range, all of it is dropped, even if only its last day is at fault.
 - New rules never move the focus.
 - With stay terms, a range is a stay, which takes the night of each of its days but the last. So it may end on the day that a booking begins, or begin on the day that one ends. A blocked day is closed even for a departure.
-- The limits in days apply beside the limits in nights, and no season loosens them. Limits in days and nights that contradict each other are valid, and allow no stay.
+- The limits in days apply beside the limits in nights, and no season loosens them. Limits in days and nights that contradict each other are valid, and allow no stay, except a whole gap under `fill_gaps`.
 - A stay's minimum of nights and its start weekdays go by its arrival date, and its end weekdays by its departure date. Each comes from the last-listed season that covers the date and gives it, or else from the year-round rules.
 - A season with an empty list of weekdays, or a minimum above the maximum, is valid. A stay may still run through it.
 - A cell says whether its night and the night before are booked even if its day is past, blocked or outside the limits.
+- An empty list of weekdays rules a gap out only if it's the list in force for arrivals on its opening day, or for departures on its closing day. One that a later season replaces doesn't, and nor does one in the middle of the gap.
+- I'm told that a gap has to be taken whole even if it would be the only stay from its opening day with `fill_gaps` off, as a free week is under a minimum of seven nights. A typed range that runs backward from an opening day is still refused for that.
