@@ -51,6 +51,14 @@ pub fn BookedNights.first_from(self, from: Date) -> Date? {
   if from.is_before(run.arrival) { run.arrival } else { from }
 }
 
+// If a gap between bookings opens on this day, returns the day that it closes.
+pub fn BookedNights.gap_from(self, day: Date) -> Date? {
+  at = @runs.partition_point(run => not day.is_before(run.departure))
+  if at == 0 or @runs[at - 1].departure != day { return none }
+  next = try @runs.get(at)
+  if day.is_before(next.arrival) { next.arrival } else { none }
+}
+
 pub spec fn BookedNights.has(self, night: Date) -> Bool {
   any run in @runs { run.takes(night) }
 }
