@@ -2,19 +2,7 @@
 import rangepicker { Booking, DateRange, Picker, Rules, Season, StayTerms }
 import time { Date }
 import ../helpers { date, july, rental }
-
-fn cottage(terms: StayTerms) -> Rules { Rules { ..rental(), stay_terms: terms } }
-
-// Returns a picker in which this arrival is waiting for its departure.
-fn arriving(day: Date, rules: Rules) -> Picker {
-  var picker = Picker(rules)
-  expect picker.click(day) == :started(day)
-  picker
-}
-
-fn says(picker: Picker, day: Date) -> Text {
-  picker.cell(day).reason.map(reason => "{reason}") else "available"
-}
+import ./cottage { arriving, booking, choosing, cottage, says, stay }
 
 test "a stay takes at least one night, and a range can count them" {
   var picker = arriving(july(9), cottage(StayTerms {}))
@@ -61,20 +49,6 @@ test "limits in nights that contradict themselves are refused" {
   expect Picker(cottage(StayTerms { min_nights: too_low })) fails :min_nights_below_one
   expect Picker(cottage(StayTerms { min_nights: 3, max_nights: 2 })) fails :max_nights_below_min
   expect Picker(cottage(StayTerms { min_nights: 3, max_nights: 3 })).refusal(july(5)) is none
-}
-
-fn booking(arrival: Int, departure: Int) -> Booking {
-  Booking { arrival: july(arrival), departure: july(departure) }
-}
-
-fn stay(arrival: Int, departure: Int) -> DateRange {
-  DateRange { first: july(arrival), last: july(departure) }
-}
-
-fn choosing(range: DateRange, rules: Rules) -> Text {
-  var picker = Picker(rules)
-  picker.choose(range) catch fault { return "{fault}" }
-  "chosen"
 }
 
 fn by_the_week() -> Rules {
