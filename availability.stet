@@ -29,6 +29,12 @@ pub type Availability {
     @seasons.is_start_weekday(day) == @rules.is_start_weekday(day)
   }
   claim every day: Date { @seasons.is_end_weekday(day) == @rules.is_end_weekday(day) }
+  claim every day: Date {
+    @seasons.is_closed_to_arrivals(day) == @rules.is_closed_to_arrivals(day)
+  }
+  claim every day: Date {
+    @seasons.is_closed_to_departures(day) == @rules.is_closed_to_departures(day)
+  }
 
 pub fn Availability.new(take rules: Rules) -> Availability fails InvalidRules {
   claim succeeds == (old rules).is_valid()
@@ -96,11 +102,46 @@ fn Availability.first_fitting_end(self, first: Date) -> Date? {
     if @rules.allows(first, last) { result is some(soonest) and not precedes(last, soonest) }
   }
 
+  if @offered_gap(first) is some(closing) { return @early_end(first, closing) else closing }
+
   // Only the minimum lengths and the weekday can be put right by ending later. So if the first day
   // that meets those is refused, every later one is as well.
-  shortest = try first.plus_days(max(@rules.min_days - 1, @seasons.min_nights_on(first)))
-  last = try @seasons.next_end_day(shortest)
+  last = try @first_usual_end(first)
   if @last_day_refusal(first, last) is none { last } else { none }
+}
+
+// Returns the first day that meets the minimum lengths from `first`, and has an end weekday.
+fn Availability.first_usual_end(self, first: Date) -> Date? {
+  shortest = try first.plus_days(max(@rules.min_days - 1, @seasons.min_nights_on(first)))
+  @seasons.next_end_day(shortest)
+}
+
+// If a gap opens on this day and `fill_gaps` lets it be taken whole, returns the day that it
+// closes.
+fn Availability.offered_gap(self, opening: Date) -> Date? {
+  claim every closing: Date {
+    (result == some(closing)) == @rules.offers_gap(opening, closing)
+  }
+
+  terms = try @rules.stay_terms
+  if not terms.fill_gaps { return none }
+  closing = try @booked.gap_from(opening)
+  if @day_refusal(opening) is not none or @day_refusal(closing) is not none { return none }
+  if @first_blocked(opening, closing) is not none { return none }
+
+  nights = time.days_between(opening, closing)
+  if @rules.max_days is some(most) and nights + 1 > most { return none }
+  if terms.max_nights is some(most) and nights > most { return none }
+  if @seasons.is_closed_to_arrivals(opening) { return none }
+  if @seasons.is_closed_to_departures(closing) { return none }
+  closing
+}
+
+// Returns the soonest allowed end from the opening day of an offered gap, short of its closing day.
+fn Availability.early_end(self, opening: Date, closing: Date) -> Date? {
+  if not @seasons.is_start_weekday(opening) { return none }
+  last = try @first_usual_end(opening)
+  if last.is_before(closing) { last } else { none }
 }
 
 // Returns why this range isn't allowed, or none if it is. The first day's faults come first.
@@ -128,6 +169,12 @@ fn Availability.last_day_refusal(self, first: Date, last: Date) -> Reason? {
   length = time.days_between(first, last) + 1
   if length < 1 { return :before_start }
   if @first_blocked(first, last) is some(day) { return :crosses_blocked(day) }
+  if @offered_gap(first) is some(closing) {
+    // A later day would have taken a booked night, so `last` isn't after `closing`.
+    if last == closing { return none }
+    if @early_end(first, closing) is none { return :whole_gap_only(closing) }
+  }
+
   if length < @rules.min_days { return :too_short(@rules.min_days) }
   if @rules.max_days is some(most) and length > most { return :too_long(most) }
   if @nights_refusal(first, length - 1) is some(reason) { return reason }
@@ -167,7 +214,10 @@ fn Availability.first_day_refusal(self, day: Date) -> Reason? {
 
   if @day_refusal(day) is some(reason) { return reason }
   if @is_booked(day) { return :night_booked(day) }
-  if not @seasons.is_start_weekday(day) { return :not_a_start_weekday }
+  if not @seasons.is_start_weekday(day) and @offered_gap(day) is none {
+    return :not_a_start_weekday
+  }
+
   none
 }
 

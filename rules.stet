@@ -92,6 +92,7 @@ pub type Reason =
   | no_possible_end
   | before_start
   | crosses_blocked(Date)
+  | whole_gap_only(until: Date)
   | too_short(min_days: Int)
   | too_long(max_days: Int)
   | too_few_nights(min_nights: Int)
@@ -111,6 +112,7 @@ Reason is Shown {
       :no_possible_end => "no allowed range starts on this day"
       :before_start => "this day is before the first day"
       :crosses_blocked(day) => "the range would include {day}, which is blocked"
+      :whole_gap_only(closing) => "this gap has to be taken whole, until {closing}"
       :too_short(days) => "a range has to be at least {days.with_noun("day", "days")} long"
       :too_long(days) => "a range can be at most {days.with_noun("day", "days")} long"
       :too_few_nights(least) =>
@@ -148,15 +150,38 @@ pub proof fn dates_never_make_rules_invalid(rules: Rules, later: Rules) {
 }
 
 pub spec fn Rules.allows(self, first: Date, last: Date) -> Bool {
+  @has_room_for(first, last) and (@meets_usual_terms(first, last) or @fills_gap(first, last))
+}
+
+// The rules that every range keeps to, even a whole gap.
+pub spec fn Rules.has_room_for(self, first: Date, last: Date) -> Bool {
   1 <= length(first, last)
-    and @min_days <= length(first, last)
     and (if @max_days is some(most) { length(first, last) <= most })
     and @is_in_period(first)
     and @is_in_period(last)
+    and every day in @blocked { not is_within(day, first, last) }
+    and (if @stay_terms is some(terms) { terms.has_room_for(first, last) })
+}
+
+// The rules that `fill_gaps` lifts for a whole gap.
+pub spec fn Rules.meets_usual_terms(self, first: Date, last: Date) -> Bool {
+  @min_days <= length(first, last)
+    and @min_nights_on(first) <= night_count(first, last)
     and @is_start_weekday(first)
     and @is_end_weekday(last)
-    and every day in @blocked { not is_within(day, first, last) }
-    and (if @stay_terms is some(terms) { terms.allows(first, last) })
+}
+
+// Whether `fill_gaps` is on, and this is a whole gap with neither end in a closed season.
+pub spec fn Rules.fills_gap(self, first: Date, last: Date) -> Bool {
+  @stay_terms is some(terms)
+    and terms.fill_gaps
+    and terms.is_gap(first, last)
+    and not @is_closed_to_arrivals(first)
+    and not @is_closed_to_departures(last)
+}
+
+pub spec fn Rules.offers_gap(self, opening: Date, closing: Date) -> Bool {
+  @has_room_for(opening, closing) and @fills_gap(opening, closing)
 }
 
 pub spec fn Rules.has_end(self, first: Date) -> Bool {
@@ -176,6 +201,16 @@ pub spec fn Rules.is_start_weekday(self, day: Date) -> Bool {
 pub spec fn Rules.is_end_weekday(self, day: Date) -> Bool {
   terms = @stay_terms else return falls_on(day, @end_weekdays)
   falls_on(day, stay.end_weekdays_under(terms.seasons, @end_weekdays, day))
+}
+
+pub spec fn Rules.is_closed_to_arrivals(self, day: Date) -> Bool {
+  terms = @stay_terms else return false
+  stay.start_weekdays_under(terms.seasons, @start_weekdays, day).size == 0
+}
+
+pub spec fn Rules.is_closed_to_departures(self, day: Date) -> Bool {
+  terms = @stay_terms else return false
+  stay.end_weekdays_under(terms.seasons, @end_weekdays, day).size == 0
 }
 
 pub spec fn Rules.is_booked(self, night: Date) -> Bool {
@@ -198,6 +233,11 @@ pub spec fn Rules.explains_end(self, reason: Reason, first: Date, last: Date) ->
     :night_booked(night) => @is_booked(night) and is_night_of(night, first, last)
     :before_start => precedes(last, first)
     :crosses_blocked(day) => @blocked.has(day) and precedes(first, day) and precedes(day, last)
+    :whole_gap_only(closing) => @offers_gap(first, closing)
+      and is_night_of(last, first, closing)
+      and every other: Date {
+        if @allows(first, other) { other == closing }
+      }
     :too_short(least) => least == @min_days and length(first, last) < least
     :too_long(most) => @max_days == some(most) and length(first, last) > most
     :too_few_nights(least) => @stay_terms is not none
@@ -252,7 +292,10 @@ pub spec fn Rules.leads_for_range(self, reason: Reason, first: Date, last: Date)
 
 // Whether a first day has no fault of its own. It may still have no allowed end.
 pub spec fn Rules.is_open_to_start(self, day: Date) -> Bool {
-  @is_in_period(day) and not @blocked.has(day) and not @is_booked(day) and @is_start_weekday(day)
+  @is_in_period(day)
+    and not @blocked.has(day)
+    and not @is_booked(day)
+    and (@is_start_weekday(day) or any closing: Date { @offers_gap(day, closing) })
 }
 
 // Of two blocked days that a range crosses, or two booked nights that it takes, the earlier one is
@@ -280,11 +323,12 @@ pub spec fn Reason.position(self) -> Int {
     :no_possible_end => 8
     :before_start => 9
     :crosses_blocked(_) => 10
-    :too_short(_) => 11
-    :too_long(_) => 12
-    :too_few_nights(_) => 13
-    :too_many_nights(_) => 14
-    :not_an_end_weekday => 15
+    :whole_gap_only(_) => 11
+    :too_short(_) => 12
+    :too_long(_) => 13
+    :too_few_nights(_) => 14
+    :too_many_nights(_) => 15
+    :not_an_end_weekday => 16
   }
 }
 

@@ -15,6 +15,7 @@ test reason_in_words {
   :no_possible_end           => "no allowed range starts on this day"
   :before_start              => "this day is before the first day"
   :crosses_blocked(july(10)) => "the range would include 2027-07-10, which is blocked"
+  :whole_gap_only(july(13))  => "this gap has to be taken whole, until 2027-07-13"
   :too_short(3)              => "a range has to be at least 3 days long"
   :too_long(1)               => "a range can be at most 1 day long"
   :too_long(14)              => "a range can be at most 14 days long"

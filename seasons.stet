@@ -23,6 +23,13 @@ pub fn Seasons.new(rules: Rules) -> Seasons {
   claim every day: Date { result.min_nights_on(day) == rules.min_nights_on(day) }
   claim every day: Date { result.is_start_weekday(day) == rules.is_start_weekday(day) }
   claim every day: Date { result.is_end_weekday(day) == rules.is_end_weekday(day) }
+  claim every day: Date {
+    result.is_closed_to_arrivals(day) == rules.is_closed_to_arrivals(day)
+  }
+
+  claim every day: Date {
+    result.is_closed_to_departures(day) == rules.is_closed_to_departures(day)
+  }
 
   // Without stay terms, a range may be of one day, which has no night.
   var min_nights = Timeline<Int>.new(rules.stay_terms?.min_nights else 0)
@@ -60,6 +67,14 @@ pub fn Seasons.min_nights_on(self, arrival: Date) -> Int { @min_nights.on(arriva
 pub fn Seasons.is_start_weekday(self, day: Date) -> Bool { is_open(day, @start_weekdays) }
 
 pub fn Seasons.is_end_weekday(self, day: Date) -> Bool { is_open(day, @end_weekdays) }
+
+pub fn Seasons.is_closed_to_arrivals(self, day: Date) -> Bool {
+  @start_weekdays.on(day.day_number()).is_empty()
+}
+
+pub fn Seasons.is_closed_to_departures(self, day: Date) -> Bool {
+  @end_weekdays.on(day.day_number()).is_empty()
+}
 
 // Returns the first day from `from` on that has an end weekday, in whichever season that is.
 pub fn Seasons.next_end_day(self, from: Date) -> Date? {

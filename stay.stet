@@ -10,6 +10,8 @@ pub data StayTerms {
   bookings: List<Booking> = [],
   // Where these overlap, each term comes from the last one that gives it.
   seasons: List<Season> = [],
+  // Lets a gap between two bookings be taken whole, however short it is and whatever its weekdays.
+  fill_gaps: Bool = false,
 }
 
 // Someone else's stay. If its dates are equal, it takes no night.
@@ -64,17 +66,29 @@ pub spec fn StayTerms.has_mistake(self, mistake: InvalidRules) -> Bool {
   }
 }
 
-pub spec fn StayTerms.allows(self, arrival: Date, departure: Date) -> Bool {
-  // An allowed stay overlaps no booking, or else both would take the night of the later arrival.
+// Whether a stay is within the maximum, and all of its nights are free.
+pub spec fn StayTerms.has_room_for(self, arrival: Date, departure: Date) -> Bool {
+  // Such a stay overlaps no booking, or else both would take the night of the later arrival.
   claim if result and precedes(arrival, departure) {
     every booking in @bookings { booking.is_clear_of(arrival, departure) }
   }
 
-  min_nights_under(@seasons, @min_nights, arrival) <= night_count(arrival, departure)
-    and (if @max_nights is some(most) { night_count(arrival, departure) <= most })
-    and every night: Date {
-      if is_night_of(night, arrival, departure) { not @is_booked(night) }
-    }
+  (if @max_nights is some(most) { night_count(arrival, departure) <= most })
+    and @is_free(arrival, departure)
+}
+
+pub spec fn StayTerms.is_free(self, arrival: Date, departure: Date) -> Bool {
+  every night: Date {
+    if is_night_of(night, arrival, departure) { not @is_booked(night) }
+  }
+}
+
+// A gap is one or more free nights, with a booked night straight before them and straight after.
+pub spec fn StayTerms.is_gap(self, opening: Date, closing: Date) -> Bool {
+  precedes(opening, closing)
+    and @is_free(opening, closing)
+    and @is_booked(closing)
+    and any night: Date { night_count(night, opening) == 1 and @is_booked(night) }
 }
 
 // A term comes from the last-listed season that covers the day and gives it.
