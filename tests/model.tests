@@ -61,6 +61,7 @@ data Letting {
   lengths: Length?,  // How many different numbers of nights are allowed.
   bookings: Bookings,
   spells: Spells,
+  fill_gaps: Bool,
 }
 
 fn Letting.stay_terms(self, window: Window) -> StayTerms {
@@ -72,6 +73,7 @@ fn Letting.stay_terms(self, window: Window) -> StayTerms {
       departure: window.date(span.last()),
     }),
     seasons: @spells.map(spell => spell.season(window)),
+    fill_gaps: @fill_gaps,
   }
 }
 
@@ -87,6 +89,19 @@ fn Letting.is_booked(self, night: Int) -> Bool {
   @bookings.any(span => span.first <= night < span.last())
 }
 
+fn Letting.fills_gap(self, arrival: Day, departure: Day) -> Bool {
+  for night in arrival..departure {
+    if @is_booked(night) { return false }
+  }
+
+  @fill_gaps
+    and arrival < departure
+    and @is_booked(arrival - 1)
+    and @is_booked(departure)
+    and @spells_on(arrival).filter_map(spell => spell.start_on?.size).last() != some(0)
+    and @spells_on(departure).filter_map(spell => spell.end_on?.size).last() != some(0)
+}
+
 fn Letting.allows(self, arrival: Day, departure: Day) -> Bool {
   var nights = 0
   for night in arrival..departure {
@@ -94,7 +109,7 @@ fn Letting.allows(self, arrival: Day, departure: Day) -> Bool {
     nights += 1
   }
 
-  nights >= @min_nights_on(arrival)
+  (nights >= @min_nights_on(arrival) or @fills_gap(arrival, departure))
     and (if @lengths is some(lengths) { nights < @min_nights + lengths } else { true })
 }
 
@@ -147,10 +162,9 @@ fn Terms.allows(self, first: Day, last: Day) -> Bool {
     length += 1
   }
 
-  length >= @min_days
+  fills_gap = @letting is some(letting) and letting.fills_gap(first, last)
+  (fills_gap or length >= @min_days and @is_start_weekday(first) and @is_end_weekday(last))
     and (if @lengths is some(lengths) { length < @min_days + lengths } else { true })
-    and @is_start_weekday(first)
-    and @is_end_weekday(last)
     and (if @letting is some(letting) { letting.allows(first, last) } else { true })
 }
 
@@ -352,6 +366,7 @@ fn Terms.departure_reason(
   letting: Letting,
   arrival: Day,
   departure: Day,
+  ends: [Day],  // Every allowed departure from this arrival.
   window: Window,
 ) -> Reason? {
   if @blocked.has(departure) { return :blocked }
@@ -361,6 +376,11 @@ fn Terms.departure_reason(
 
   for day in arrival..departure {
     if @blocked.has(day) { return :crosses_blocked(window.date(day)) }
+  }
+
+  if @allows(arrival, departure) { return none }
+  if ends is [closing] and letting.fills_gap(arrival, closing) {
+    return :whole_gap_only(window.date(closing))
   }
 
   (nights, least) = (departure - arrival, letting.min_nights_on(arrival))
@@ -375,18 +395,13 @@ fn Terms.departure_reason(
 fn Terms.arrival_reason(self, day: Day, window: Window) -> Reason? {
   if @blocked.has(day) { return :blocked }
   if @is_booked(day) { return :night_booked(window.date(day)) }
-  if not @is_start_weekday(day) { return :not_a_start_weekday }
-  if @can_start(day) { none } else { :no_possible_end }
+  if @can_start(day) { return none }
+  if @is_start_weekday(day) { :no_possible_end } else { :not_a_start_weekday }
 }
 
 // Generated terms often allow nothing, so here the stay terms do nearly all of the refusing.
-test "every arrival and departure has the model's reason" (
-  letting: Letting,
-  blocked: Day?,
-  no_end_on: ClosedWeekdays,
-) {
-  window = each(Window.all)
-  terms = Terms {
+fn Letting.with_few_rules(self, blocked: Day?, no_end_on: ClosedWeekdays) -> Terms {
+  Terms {
     today: 1,
     period: :any_time,
     limits: none,
@@ -395,22 +410,48 @@ test "every arrival and departure has the model's reason" (
     lengths: none,
     no_start_on: [],
     no_end_on,
-    letting,
+    letting: self,
   }
+}
 
+fn expect_same_reasons(terms: Terms, letting: Letting, window: Window) {
   var picker = Picker(terms.rules(window))
   for arrival in 1..=31 {
     picker.clear()
     expect picker.refusal(window.date(arrival)) == terms.arrival_reason(arrival, window)
     if picker.click(window.date(arrival)) is :refused(_) { continue }
 
+    ends = List.filled_by(31, at => Day(at + 1)).filter(day => terms.allows(arrival, day))
     var soonest: Date? = none
     for departure in reverse arrival..=31 {
-      reason = terms.departure_reason(letting, arrival, departure, window)
+      reason = terms.departure_reason(letting, arrival, departure, ends, window)
       expect picker.refusal(window.date(departure)) == reason
       if reason is none { soonest = window.date(departure) }
     }
 
     expect picker.soonest_end() == soonest
   }
+}
+
+test "every arrival and departure has the model's reason" (
+  letting: Letting,
+  blocked: Day?,
+  no_end_on: ClosedWeekdays,
+) {
+  expect_same_reasons(letting.with_few_rules(blocked, no_end_on), letting, each(Window.all))
+}
+
+// Generated bookings seldom leave a gap, so here two of them are put around one.
+test "every arrival and departure in a gap has the model's reason" (
+  drawn: Letting,
+  gap: Span,
+  blocked: Day?,
+  no_start_on: ClosedWeekdays,
+  no_end_on: ClosedWeekdays,
+) {
+  before = Span { first: max(gap.first - 1, 1), more_days: 1 }
+  after = Span { first: gap.last(), more_days: 1 }
+  letting = Letting { ..drawn, bookings: [before, after], fill_gaps: true }
+  terms = Terms { ..letting.with_few_rules(blocked, no_end_on), no_start_on }
+  expect_same_reasons(terms, letting, each(Window.all))
 }
