@@ -1,5 +1,6 @@
 // Times a year's redraw with 5,000 bookings and 500 seasons, laid out to make a search as long as
 // can be. Then it draws the whole calendar with a booking every other week, and checks each cell.
+// Last, it fills the calendar with short gaps, and takes each one whole.
 import rangepicker { Booking, Cell, Picker, Rules, Season, StayTerms }
 import time { Date }
 
@@ -13,6 +14,7 @@ fn day(number: Int) -> Date {
 fn main() {
   check_a_year()
   check_the_calendar()
+  check_gaps()
 }
 
 // The seasons are nested, and allow no departure for 8,000 years. The bookings overlap, and come
@@ -80,6 +82,38 @@ fn check_the_calendar() {
     if cell.is_available() != (number % 14 == 7) { panic("a date is wrongly offered or refused") }
     if cell.is_night_booked != (number % 14 < 7 and not is_last) { panic("a night is wrong") }
     if cell.is_night_before_booked != (1 <= number % 14 <= 7) { panic("a night before is wrong") }
+  }
+}
+
+// Every fourth night is booked, so each gap is too short, and has a wrong weekday at one end or
+// both. The calendar's last day has no night to book, so the nights just before it aren't a gap.
+fn check_gaps() {
+  gaps = days_in_calendar / 4 - 1
+  bookings =
+    List.filled_by(gaps + 1, at => Booking { arrival: day(at * 4), departure: day(at * 4 + 1) })
+  rules = Rules {
+    today: day(0),
+    period: :future,
+    start_weekdays: [:saturday],
+    end_weekdays: [:saturday],
+    stay_terms: StayTerms { min_nights: 7, bookings: bookings.reversed(), fill_gaps: true },
+  }
+
+  var picker = Picker(rules, months_shown: 120_000)
+  for number, cell in cells(picker) {
+    opens_gap = number % 4 == 1 and number / 4 < gaps
+    if cell.is_available() != opens_gap { panic("a date is wrongly offered or refused") }
+  }
+
+  for at in 0..gaps {
+    closing = day(at * 4 + 4)
+    _ = picker.click(day(at * 4 + 1))
+    if picker.soonest_end() != some(closing) { panic("a gap's soonest end is wrong") }
+    if picker.click(day(at * 4 + 3)) != :refused(:whole_gap_only(closing)) {
+      panic("part of a gap has the wrong answer")
+    }
+
+    if picker.click(closing) is not :finished(_) { panic("a whole gap is refused") }
   }
 }
 
