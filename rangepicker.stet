@@ -227,11 +227,13 @@ pub fn Picker.cell(self, day: Date) -> Cell {
   // Nor does any day, once `earliest` has overtaken `latest`.
   claim if @rules().has_crossed_limits() { not result.is_available() }
 
+  // Judging the preview costs as much as judging the day, so most cells are spared it.
+  could_be_previewed = @selection.ending_on(@focus()) is some(range) and range.has(day)
   Cell {
     date: day,
     is_today: day == @rules().today,
     is_focused: day == @focus(),
-    is_previewed: @preview() is some(range) and range.has(day),
+    is_previewed: could_be_previewed and @preview() is not none,
     is_chosen: @selection.has(day),
     reason: @refusal(day),
     is_night_booked: @availability.is_booked(day),
