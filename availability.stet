@@ -116,8 +116,7 @@ fn Availability.first_usual_end(self, first: Date) -> Date? {
   @seasons.next_end_day(shortest)
 }
 
-// If a gap opens on this day and `fill_gaps` lets it be taken whole, returns the day that it
-// closes.
+// If a gap opens on this day and `fill_gaps` lets it be taken whole, returns its closing day.
 fn Availability.offered_gap(self, opening: Date) -> Date? {
   claim every closing: Date {
     (result == some(closing)) == @rules.offers_gap(opening, closing)
@@ -139,6 +138,18 @@ fn Availability.offered_gap(self, opening: Date) -> Date? {
 
 // Returns the soonest allowed end from the opening day of an offered gap, short of its closing day.
 fn Availability.early_end(self, opening: Date, closing: Date) -> Date? {
+  proved require @rules.offers_gap(opening, closing)
+
+  claim if result is some(soonest) {
+    @rules.allows(opening, soonest) and precedes(soonest, closing)
+  }
+
+  claim every last: Date {
+    if @rules.allows(opening, last) and last != closing {
+      result is some(soonest) and not precedes(last, soonest)
+    }
+  }
+
   if not @seasons.is_start_weekday(opening) { return none }
   last = try @first_usual_end(opening)
   if last.is_before(closing) { last } else { none }

@@ -1,7 +1,7 @@
 // Finds booked nights by a binary search, however many bookings there are and however they overlap.
 import time { Date }
 import ./rules { precedes }
-import ./stay { Booking }
+import ./stay { Booking, is_night_of, night_count }
 
 // Each run takes a night, and ends later than the one before it without beginning earlier.
 pub type BookedNights { runs: List<Booking> }
@@ -53,14 +53,26 @@ pub fn BookedNights.first_from(self, from: Date) -> Date? {
 
 // If a gap between bookings opens on this day, returns the day that it closes.
 pub fn BookedNights.gap_from(self, day: Date) -> Date? {
+  claim every closing: Date { (result == some(closing)) == @is_gap(day, closing) }
+
   at = @runs.partition_point(run => not day.is_before(run.departure))
   if at == 0 or @runs[at - 1].departure != day { return none }
+  prove day.plus_days(-1) is some(night) and night_count(night, day) == 1 and @has(night)
   next = try @runs.get(at)
   if day.is_before(next.arrival) { next.arrival } else { none }
 }
 
 pub spec fn BookedNights.has(self, night: Date) -> Bool {
   any run in @runs { run.takes(night) }
+}
+
+spec fn BookedNights.is_gap(self, opening: Date, closing: Date) -> Bool {
+  precedes(opening, closing)
+    and (every night: Date {
+      if is_night_of(night, opening, closing) { not @has(night) }
+    })
+    and @has(closing)
+    and any night: Date { night_count(night, opening) == 1 and @has(night) }
 }
 
 spec fn are_in_order(runs: [Booking]) -> Bool {
