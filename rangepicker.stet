@@ -196,6 +196,11 @@ pub fn Picker.refusal(self, day: Date) -> Reason? {
     }
   }
 
+  // Whoever is told to take a gap whole can do so.
+  claim if result is some(:whole_gap_only(closing)) {
+    @selection is :started(first) and @rules().allows(first, closing)
+  }
+
   if @selection.ending_on(day) is some(range) {
     @availability.range_refusal(range.first, range.last)
   } else {

@@ -184,6 +184,37 @@ pub spec fn Rules.offers_gap(self, opening: Date, closing: Date) -> Bool {
   @has_room_for(opening, closing) and @fills_gap(opening, closing)
 }
 
+// With `fill_gaps` on, a whole gap is never kept from anyone for its weekdays or for being too
+// short. If it isn't allowed, something else is wrong with it.
+pub proof fn a_whole_gap_is_never_too_short(rules: Rules, opening: Date, closing: Date) {
+  claim if rules.stay_terms is some(terms) and terms.fill_gaps and terms.is_gap(opening, closing) {
+    rules.allows(opening, closing)
+      or not rules.is_in_period(opening)
+      or not rules.is_in_period(closing)
+      or (any day in rules.blocked { is_within(day, opening, closing) })
+      or (rules.max_days is some(days) and length(opening, closing) > days)
+      or (terms.max_nights is some(nights) and night_count(opening, closing) > nights)
+      or rules.is_closed_to_arrivals(opening)
+      or rules.is_closed_to_departures(closing)
+  }
+}
+
+// Turning `fill_gaps` on takes no stay away. Each one that it adds begins as one party leaves, and
+// ends as another comes.
+pub proof fn filling_gaps_only_adds_whole_ones(off: Rules, on: Rules, first: Date, last: Date) {
+  require off.stay_terms is some(terms)
+    and not terms.fill_gaps
+    and on == Rules { ..off, stay_terms: StayTerms { ..terms, fill_gaps: true } }
+
+  claim if off.allows(first, last) { on.allows(first, last) }
+  claim if on.allows(first, last) and not off.allows(first, last) {
+    off.stay_terms is some(before)
+      and before.is_gap(first, last)
+      and (any booking in before.bookings { booking.departure == first })
+      and (any booking in before.bookings { booking.arrival == last })
+  }
+}
+
 pub spec fn Rules.has_end(self, first: Date) -> Bool {
   any last: Date { @allows(first, last) }
 }
