@@ -76,12 +76,20 @@ fn main() {
 | `min_nights`, `max_nights` | The year-round limits on a stay's nights | 1, none |
 | `bookings` | Each has an `arrival` and a `departure`, and no stay may take one of its nights. So a stay may end as a booking begins, or begin as one ends. They may overlap and be in any order, and one with equal dates takes no night | none |
 | `seasons` | Each runs from `first` through `last`, and may give `min_nights`, `start_weekdays` and `end_weekdays` | none |
+| `fill_gaps` | Lets a gap between two bookings be taken whole, as below | false |
 
-What a season gives replaces the year-round rule, whether it's stricter or looser. The arrival date decides the minimum and the start weekdays, and the departure date decides the end weekdays. Where seasons overlap, each of the three comes from the last-listed one that gives it. An empty list closes a season to arrivals or to departures, though a stay may run through it. If its minimum is above `max_nights`, nobody can arrive under it.
+What a season gives replaces the year-round rule, whether it's stricter or looser. The arrival date decides the minimum and the start weekdays, and the departure date decides the end weekdays. Where seasons overlap, each of the three comes from the last-listed one that gives it. An empty list closes a season to arrivals or to departures, though a stay may run through it. If its minimum is above `max_nights`, nobody can arrive under it, except to fill a gap.
 
 Terms fail with `InvalidRules` if a `min_nights` is below 1, `max_nights` is below the year-round minimum, or a booking or a season ends before it begins. They add three cases of `Reason`: `:night_booked(date)`, `:too_few_nights(n)` and `:too_many_nights(n)`.
 
 With 5,000 bookings and 500 seasons, taking the rules and drawing a year takes a millisecond or two. If you have tens of thousands of seasons, list them in date order where you can, since they're much slower to take in otherwise.
+
+### Filling gaps
+A gap is a run of free nights with a booked night straight before it and straight after it. It opens on the day that one party leaves, and closes on the day that the next one comes. With `fill_gaps: true`, a guest can take a gap whole, whatever its weekdays, and no minimum in days or nights applies. So if July 3 to 10 and July 13 to 20 are booked, July 10 to 13 can be had under a minimum of seven nights. Part of a gap is allowed only if it would be without the setting.
+
+The maximums, the period, `earliest`, `latest` and blocked days still apply. So does a season's empty list of start weekdays on the opening day, or of end weekdays on the closing day. A gap that these rule out is judged as if the setting were off.
+
+Where the whole gap is the only stay from its opening day, each earlier departure gives `:whole_gap_only(closing_day)` in place of any reason about length or weekday. It prints as "this gap has to be taken whole, until 2027-07-13".
 
 ## Events
 | Call | What it does |
@@ -104,10 +112,11 @@ Available means that the next click on it would be accepted. While a first day w
 You can also read `selection`, `range()`, `preview()`, `focus()`, `months()`, `cell(day)` and `refusal(day)`. If the minimum is long, `soonest_end()` says where the available last days begin.
 
 ## What's proved
-These hold for any rules that the picker accepts, and for every date in the years 0 to 9999. `Rules.allows` in rules.stet defines an allowed range, with `StayTerms.allows` in stay.stet for a stay. So they cover nights, bookings and seasons, and an end that's in another season than its start.
+These hold for any rules that the picker accepts, and for every date in the years 0 to 9999. `Rules.allows` in rules.stet defines an allowed range, with the definitions in stay.stet for a stay. So they cover nights, bookings, seasons and gaps, and an end that's in another season than its start.
 - A day is available as a start exactly when some allowed end exists for it, and as an end exactly when it finishes an allowed range. A day is judged as an end just when a first day is waiting and the day isn't before it. `choose` accepts exactly the allowed ranges, and `soonest_end()` gives the earliest allowed end.
 - A finished range never includes a blocked day and keeps to all the current rules, and a first day always has an allowed end, after any events and changes of rules. `set_rules` clears a selection only if it has to.
 - A finished stay has at least one night and overlaps no booking of the current rules, even one that came in while it was being chosen.
+- With `fill_gaps` on, a whole gap is allowed unless a maximum, the period, `earliest`, `latest`, a blocked day or a season's empty list rules it out. Turning it on takes no stay away, and adds only whole gaps. If you're told to take a gap whole, that stay is allowed, and is the only one from its opening day.
 - A click is accepted exactly when its cell is available, and a refused one leaves the selection alone. An accepted one finishes the range if its day is judged as an end, and otherwise makes it the first day. Enter does just what a click on the focused day does.
 - The reason from a cell, a click, `choose` or `set_rules` is true. If several apply, it's the first in the order of `Reason.position` in rules.stet.
 - A `Fault` names the first day exactly when that has no allowed end, and gives the date of the end that it names. If it names the last day, some other last day would do.
@@ -122,9 +131,9 @@ The proofs take std's date arithmetic as given. They're about the values that th
 
 Only tested:
 - The English words of each `Reason` and `InvalidRules`, and how a range and a `Fault` print. The proofs stop at the case, such as `:in_the_past`.
-- The defaults, such as all weekdays and no maximum. The proofs start from the values that the picker is given.
+- The defaults, such as all weekdays, no maximum and `fill_gaps` being off. The proofs start from the values that the picker is given.
 - That each `Weekday` has the right name. The proofs know a weekday by its number.
 - That the proofs' definitions mean what SPEC.md does. A model that tries every range, with no date arithmetic, is compared with the cells and the ends at fault inside one month, and across a month's end, a year's end and a leap day. For stays, it's compared with the reasons and the soonest ends too.
-- That rules without stay terms give the answers that they gave before there were any. The package's tests from then still pass.
-- The largest input. A script checks all 120,000 months with 900,000 blocked days, with and without a first day waiting, and the end at fault in a range from each day. It takes about five seconds. Another times a year with 5,000 bookings and 500 seasons, and checks all the months with 260,000 of each.
+- That rules without stay terms, or without `fill_gaps`, give the answers that they gave before those were added. The package's tests from then still pass.
+- The largest input. A script checks all 120,000 months with 900,000 blocked days, with and without a first day waiting, and the end at fault in a range from each day. It takes about five seconds. Another times a year with 5,000 bookings and 500 seasons, checks all the months with 260,000 of each, and takes each of 900,000 gaps whole.
 - The demo.
