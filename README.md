@@ -91,6 +91,39 @@ The maximums, the period, `earliest`, `latest` and blocked days still apply. So 
 
 Where the whole gap is the only stay from its opening day, each earlier departure gives `:whole_gap_only(closing_day)` in place of any reason about length or weekday. It prints as "this gap has to be taken whole, until 2027-07-13".
 
+### Opening for the summer only
+A year-round list of weekdays can't be empty. Instead, list first a season that closes the whole calendar, and then one for each summer. Each summer has to give both lists of weekdays, or the empty one stays in force.
+
+```stet
+import time { Date }
+import local/rangepicker { Picker, Rules, Season, StayTerms, Weekday }
+
+fn date(text: Str) -> Date { Date.parse(text) else panic("that's a date") }
+
+fn main() {
+  closed = Season {
+    first: date("0000-01-01"),
+    last: date("9999-12-31"),
+    start_weekdays: [],
+    end_weekdays: [],
+  }
+
+  summer = Season {
+    first: date("2027-06-01"),
+    last: date("2027-08-31"),
+    start_weekdays: Weekday.all,
+    end_weekdays: Weekday.all,
+  }
+
+  terms = StayTerms { max_nights: 28, seasons: [closed, summer] }
+  var picker = Picker(Rules { today: date("2027-01-06"), period: :future, stay_terms: terms })
+  Console.print("{picker.click(date("2027-05-31"))}")  // refused(a range can't start on this weekday)
+  Console.print("{picker.click(date("2027-06-01"))}")  // started(2027-06-01)
+}
+```
+
+A stay may run through a closed season, and so may a gap. So if you list more than one summer, keep a `max_nights` that's shorter than the winter.
+
 ## Events
 | Call | What it does |
 |-|-|

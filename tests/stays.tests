@@ -1,5 +1,5 @@
 // Lets a cottage by the night, through the package's interface.
-import rangepicker { Booking, DateRange, Picker, Rules, Season, StayTerms }
+import rangepicker { Booking, DateRange, Picker, Rules, Season, StayTerms, Weekday }
 import time { Date }
 import ../helpers { date, july, rental }
 import ./cottage { arriving, booking, choosing, cottage, says, stay }
@@ -299,4 +299,30 @@ test "a new season drops a stay, and names the end at fault" {
   picker.choose(stay(8, 12))
   expect picker.set_rules(two_to_fourteen([summer()])).map(fault => "{fault}")
     == "last day, 2027-07-12: a range can't end on this weekday"
+}
+
+test "a cottage can open for summers only, as README.md says" {
+  closed = Season {
+    first: date("0000-01-01"),
+    last: date("9999-12-31"),
+    start_weekdays: [],
+    end_weekdays: [],
+  }
+
+  this_year = Season {
+    first: july(1),
+    last: august(31),
+    start_weekdays: Weekday.all,
+    end_weekdays: Weekday.all,
+  }
+
+  next_year = Season { ..this_year, first: date("2028-07-01"), last: date("2028-08-31") }
+  rules = cottage(StayTerms { max_nights: 28, seasons: [closed, this_year, next_year] })
+  expect says(Picker(rules), each(july(1), august(30), next_year.first)) == "available"
+  expect says(Picker(rules), august(31)) == "no allowed range starts on this day"
+  expect says(Picker(rules), september(1)) == "a range can't start on this weekday"
+  expect says(arriving(august(30), rules), september(1)) == "a range can't end on this weekday"
+
+  expect Picker(Rules { ..rules, start_weekdays: [] }) fails :no_start_weekdays
+  expect Picker(Rules { ..rules, end_weekdays: [] }) fails :no_end_weekdays
 }
