@@ -145,22 +145,25 @@ Available means that the next click on it would be accepted. While a first day w
 You can also read `selection`, `range()`, `preview()`, `focus()`, `months()`, `cell(day)` and `refusal(day)`. If the minimum is long, `soonest_end()` says where the available last days begin.
 
 ## What's proved
-These hold for any rules that the picker accepts, and for every date in the years 0 to 9999. `Rules.allows` in rules.stet defines an allowed range, with the definitions in stay.stet for a stay. So they cover nights, bookings, seasons and gaps, and an end that's in another season than its start.
-- A day is available as a start exactly when some allowed end exists for it, and as an end exactly when it finishes an allowed range. A day is judged as an end just when a first day is waiting and the day isn't before it. `choose` accepts exactly the allowed ranges, and `soonest_end()` gives the earliest allowed end.
-- A finished range never includes a blocked day and keeps to all the current rules, and a first day always has an allowed end, after any events and changes of rules. `set_rules` clears a selection only if it has to.
-- A finished stay has at least one night and overlaps no booking of the current rules, even one that came in while it was being chosen.
-- With `fill_gaps` on, a whole gap is allowed unless a maximum, the period, `earliest`, `latest`, a blocked day or a season's empty list rules it out. Turning it on takes no stay away, and adds only whole gaps. If you're told to take a gap whole, that stay is allowed, and is the only one from its opening day.
+These hold for any rules that the picker accepts, and for every date in the years 0 to 9999. A range is *allowed* if it keeps to the rules above, including those for nights, bookings, seasons and gaps. `Rules.allows` in rules.stet is the exact definition.
+
+They're about the last rules that the picker accepted. A new booking or blocked day counts only once `set_rules` has taken it, and if that call fails, none of the new rules count.
+- While a first day is waiting, that day and each later one is judged as an end, and is available exactly when it finishes an allowed range. Otherwise a day is judged as a start, and is available exactly when some allowed end exists for it, even in another season.
+- `choose` accepts exactly the allowed ranges, and `soonest_end()` gives the earliest allowed end.
+- A finished range is always an allowed one, and never includes a blocked day. A waiting first day always has an allowed end. `set_rules` clears a selection exactly when the new rules don't allow it.
+- A finished stay has at least one night and overlaps no booking.
+- With `fill_gaps` on, a whole gap is allowed unless a maximum, the period, `earliest`, `latest` or a blocked day rules it out, or its opening day is closed to arrivals, or its closing day to departures. Turning the setting on takes no stay away, and adds only whole gaps. If you're told to take a gap whole, that stay is allowed, and is the only one from its opening day.
 - A click is accepted exactly when its cell is available, and a refused one leaves the selection alone. An accepted one finishes the range if its day is judged as an end, and otherwise makes it the first day. Enter does just what a click on the focused day does.
-- The reason from a cell, a click, `choose` or `set_rules` is true. If several apply, it's the first in the order of `Reason.position` in rules.stet.
+- The reason from a cell, a click, `choose` or `set_rules` is true. If several apply to that day, it's the first in the order of `Reason.position` in rules.stet.
 - A `Fault` names the first day exactly when that has no allowed end, and gives the date of the end that it names. If it names the last day, some other last day would do.
 - If `latest` is before `earliest`, no day is available and nothing stays chosen.
 - A cell is marked as today, focused, previewed or chosen exactly when it is, in any month. A blocked day is never available, previewed or chosen. A cell says that its night, or the night before, is booked exactly when a booking takes it.
 - Each month's grid holds every one of its dates exactly once, under the right weekday. Its headings run in order from `week_start`, and it has no blank week.
 - The picker shows `months_shown` months in a row, and the focused day's month is always one of them. It opens where NOTES.md says, and each key, hover and click moves the focus and the months as this page and NOTES.md say.
-- Rules are refused as invalid in just the cases listed above, and the mistake that's named is one that they have. Apart from a `min_days` below 1, refused rules that have no stay terms would have allowed no range. Valid rules stay valid, whatever becomes of `today`, `earliest`, `latest` and `blocked`.
+- Rules are refused as invalid in just the cases listed above, and the mistake that's named is one that they have. Rules without stay terms are refused only if `min_days` is below 1 or they'd allow no range. Changing `today`, `earliest`, `latest` or `blocked` never makes valid rules invalid.
 - No call panics, given arguments that fit their types.
 
-The proofs take std's date arithmetic as given. They're about the values that the package returns, and not about how you draw them, or about memory, or how soon a call ends, if at all. None of these rules is left to a check at run time.
+The proofs take std's date arithmetic as given. They cover the values that the package returns. They don't cover how you draw those, how much memory or time a call takes, or that it ends. None of these rules is left to a check at run time.
 
 Only tested:
 - The English words of each `Reason` and `InvalidRules`, and how a range and a `Fault` print. The proofs stop at the case, such as `:in_the_past`.
