@@ -1,0 +1,64 @@
+// Closes a cottage for a winter or a week, in the way that README.md shows.
+import rangepicker { Booking, DateRange, Picker, Rules, Season, StayTerms, Weekday }
+import ../helpers { date }
+import ./cottage { choosing, cottage, says, stay }
+
+// This is README.md's way to close, so the two have to change together.
+fn open_except(open: DateRange, closures: [DateRange], terms: StayTerms) -> Rules {
+  summer = Season {
+    first: open.first,
+    last: open.last,
+    start_weekdays: Weekday.all,
+    end_weekdays: Weekday.all,
+  }
+
+  seasons = [closed(dates("0000-01-01", "9999-12-31")), summer] + closures.map(closed)
+  cottage(StayTerms { ..terms, seasons })
+}
+
+fn closed(days: DateRange) -> Season {
+  Season { first: days.first, last: days.last, start_weekdays: [], end_weekdays: [] }
+}
+
+fn dates(first: Str, last: Str) -> DateRange { DateRange { first: date(first), last: date(last) } }
+
+fn two_summers(terms: StayTerms, closed_too: [DateRange] = []) -> Rules {
+  winter = dates("2027-09-01", "2028-05-31")
+  open_except(dates("2027-06-01", "2028-08-31"), [winter] + closed_too, terms)
+}
+
+// The only gap has the winter in it.
+fn booked_around_winter() -> StayTerms {
+  StayTerms {
+    min_nights: 7,
+    bookings: [
+      Booking { arrival: date("2027-08-21"), departure: date("2027-08-28") },
+      Booking { arrival: date("2028-06-01"), departure: date("2028-06-08") },
+    ],
+    fill_gaps: true,
+  }
+}
+
+test "the winter between two summers isn't let, even with no maximum" {
+  rules = two_summers(StayTerms { min_nights: 7 })
+  expect says(Picker(rules), date(each("2027-08-24", "2028-06-01"))) == "available"
+  expect says(Picker(rules), date(each("2027-08-25", "2027-08-28")))
+    == "no allowed range starts on this day"
+  expect choosing(dates("2027-08-24", "2028-06-01"), rules)
+    == "last day, 2028-06-01: the range would include 2027-09-01, which is blocked"
+}
+
+test "the winter isn't let as a gap between bookings" {
+  expect says(Picker(two_summers(booked_around_winter())), date("2027-08-28"))
+    == "no allowed range starts on this day"
+}
+
+test "a stay may come before or after a closed week, but not run through it" {
+  terms = each(StayTerms { min_nights: 7 }, booked_around_winter())
+  rules = two_summers(terms, closed_too: [stay(12, 18)])
+  expect choosing(each(stay(4, 11), stay(19, 26)), rules) == "chosen"
+  expect choosing(stay(3, 20), rules)
+    == "last day, 2027-07-20: the range would include 2027-07-12, which is blocked"
+  expect choosing(stay(10, 20), rules)
+    == "first day, 2027-07-10: no allowed range starts on this day"
+}
