@@ -1,7 +1,7 @@
 // Closes a cottage for a winter or a week, in the way that README.md shows.
 import rangepicker { Booking, DateRange, Picker, Rules, Season, StayTerms, Weekday }
-import ../helpers { date }
-import ./cottage { choosing, cottage, says, stay }
+import ../helpers { date, july }
+import ./cottage { booking, choosing, cottage, says, stay }
 
 // This is README.md's way to close, so the two have to change together.
 fn open_except(open: DateRange, closures: [DateRange], terms: StayTerms) -> Rules {
@@ -61,4 +61,46 @@ test "a stay may come before or after a closed week, but not run through it" {
     == "last day, 2027-07-20: the range would include 2027-07-12, which is blocked"
   expect choosing(stay(10, 20), rules)
     == "first day, 2027-07-10: no allowed range starts on this day"
+}
+
+type Day = Int where 1 <= it <= 31
+type EarlyDay = Int where 1 <= it <= 5
+type LateDay = Int where 27 <= it <= 31
+type Nights = Int where 1 <= it <= 8
+
+// Some days of July in a row.
+data Span { first: Day, more_days: Int where 0 <= it <= 6 }
+
+fn Span.last(self) -> Day { min(@first + @more_days, 31) }
+
+type Spans = List<Span> where it.size <= 3
+
+test "closing takes away each stay that has a closed day in it, and no other" (
+  opens: EarlyDay,
+  closes: LateDay,
+  closures: Spans,
+  booked: Spans,
+  min_nights: Nights,
+  more_nights: u8?,
+  fill_gaps: Bool,
+) {
+  terms = StayTerms {
+    min_nights,
+    max_nights: more_nights.map(more => min_nights + more),
+    bookings: booked.map(span => booking(span.first, span.last())),
+    fill_gaps,
+  }
+
+  closed_days = closures.map(span => stay(span.first, span.last()))
+  rules = open_except(stay(opens, closes), closed_days, terms)
+  for arrival in 1..=31 {
+    for departure in arrival..=31 {
+      is_open = opens <= arrival
+        and departure <= closes
+        and closures.all(span => departure < span.first or span.last() < arrival)
+      range = stay(arrival, departure)
+      expect (choosing(range, rules) == "chosen")
+        == (is_open and choosing(range, cottage(terms)) == "chosen")
+    }
+  }
 }
