@@ -1,7 +1,7 @@
 # Notes
 
 ## Open questions
-- May a gap with a blocked day in it be taken whole? The ticket for `fill_gaps` says that a gap can "always" be, and doesn't list blocked days among the rules that still apply. But SPEC.md says that a finished range never includes one. So a blocked day rules a gap out, even if it's the day that the gap opens or closes.
+None.
 
 ## What must always hold
 1. I'm offered a first day exactly when there's a last day that goes with it, even one in another season, and I never hold a first day that has no allowed end.

@@ -87,42 +87,39 @@ With 5,000 bookings and 500 seasons, taking the rules and drawing a year takes a
 ### Filling gaps
 A gap is a run of free nights with a booked night straight before it and straight after it. It opens on the day that one party leaves, and closes on the day that the next one comes. With `fill_gaps: true`, a guest can take a gap whole, whatever its weekdays, and no minimum in days or nights applies. So if July 3 to 10 and July 13 to 20 are booked, July 10 to 13 can be had under a minimum of seven nights. Part of a gap is allowed only if it would be without the setting.
 
-The maximums, the period, `earliest`, `latest` and blocked days still apply. So does a season's empty list of start weekdays on the opening day, or of end weekdays on the closing day. A gap that these rule out is judged as if the setting were off.
+The maximums, the period, `earliest`, `latest` and blocked days still apply, so a blocked day rules a gap out, at either end or inside. So does a season's empty list of start weekdays on the opening day, or of end weekdays on the closing day. A gap that these rule out is judged as if the setting were off.
 
 Where the whole gap is the only stay from its opening day, each earlier departure gives `:whole_gap_only(closing_day)` in place of any reason about length or weekday. It prints as "this gap has to be taken whole, until 2027-07-13".
 
-### Opening for the summer only
-A year-round list of weekdays can't be empty. Instead, list first a season that closes the whole calendar, and then one for each summer. Each summer has to give both lists of weekdays, or the empty one stays in force.
+### Closing for the winter, or for a week
+Give your first and last open days as `earliest` and `latest`, and block each closed day between them. No stay can then include a closed day, even with no maximum, or to fill a gap. Nobody can leave on a blocked day, so the last departure is on the day before a closure.
 
 ```stet
 import time { Date }
-import local/rangepicker { Picker, Rules, Season, StayTerms, Weekday }
+import local/rangepicker { Picker, Rules, StayTerms }
 
 fn date(text: Str) -> Date { Date.parse(text) else panic("that's a date") }
 
 fn main() {
-  closed = Season {
-    first: date("0000-01-01"),
-    last: date("9999-12-31"),
-    start_weekdays: [],
-    end_weekdays: [],
-  }
+  // It's open from June to August in 2027 and 2028, apart from one week.
+  winter = date("2027-09-01").through(date("2028-05-31"))
+  week_off = date("2027-07-12").through(date("2027-07-18"))
+  var picker = Picker(Rules {
+    today: date("2027-07-01"),
+    period: :future,
+    earliest: date("2027-06-01"),
+    latest: date("2028-08-31"),
+    blocked: winter + week_off,
+    stay_terms: StayTerms { min_nights: 7 },
+  })
 
-  summer = Season {
-    first: date("2027-06-01"),
-    last: date("2027-08-31"),
-    start_weekdays: Weekday.all,
-    end_weekdays: Weekday.all,
-  }
-
-  terms = StayTerms { max_nights: 28, seasons: [closed, summer] }
-  var picker = Picker(Rules { today: date("2027-01-06"), period: :future, stay_terms: terms })
-  Console.print("{picker.click(date("2027-05-31"))}")  // refused(a range can't start on this weekday)
-  Console.print("{picker.click(date("2027-06-01"))}")  // started(2027-06-01)
+  Console.print("{picker.click(date("2027-08-28"))}")  // refused(no allowed range starts on this day)
+  Console.print("{picker.click(date("2027-07-03"))}")  // started(2027-07-03)
+  Console.print("{picker.click(date("2027-07-20"))}")  // refused(the range would include 2027-07-12, which is blocked)
 }
 ```
 
-A stay may run through a closed season, and so may a gap. So if you list more than one summer, keep a `max_nights` that's shorter than the winter.
+**Don't close by a season with empty lists of weekdays.** That's for days with no changeover, and a stay or a gap may run straight through it.
 
 ## Events
 | Call | What it does |
@@ -171,5 +168,6 @@ Only tested:
 - That each `Weekday` has the right name. The proofs know a weekday by its number.
 - That the proofs' definitions mean what SPEC.md does. A model that tries every range, with no date arithmetic, is compared with the cells and the ends at fault inside one month, and across a month's end, a year's end and a leap day. For stays, it's compared with the reasons and the soonest ends too.
 - That rules without stay terms, or without `fill_gaps`, give the answers that they gave before those were added. The package's tests from then still pass.
+- That the way to close shown above takes away each stay with a closed day in it, and no other. The proofs start from the list of blocked days.
 - The largest input. A script checks all 120,000 months with 900,000 blocked days, with and without a first day waiting, and the end at fault in a range from each day. It takes about five seconds. Another times a year with 5,000 bookings and 500 seasons, checks all the months with 260,000 of each, and takes each of 900,000 gaps whole.
 - The demo.

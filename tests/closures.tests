@@ -1,23 +1,12 @@
 // Closes a cottage for a winter or a week, in the way that README.md shows.
-import rangepicker { Booking, DateRange, Picker, Rules, Season, StayTerms, Weekday }
+import rangepicker { Booking, DateRange, Picker, Rules, StayTerms }
 import ../helpers { date, july }
 import ./cottage { booking, choosing, cottage, says, stay }
 
 // This is README.md's way to close, so the two have to change together.
 fn open_except(open: DateRange, closures: [DateRange], terms: StayTerms) -> Rules {
-  summer = Season {
-    first: open.first,
-    last: open.last,
-    start_weekdays: Weekday.all,
-    end_weekdays: Weekday.all,
-  }
-
-  seasons = [closed(dates("0000-01-01", "9999-12-31")), summer] + closures.map(closed)
-  cottage(StayTerms { ..terms, seasons })
-}
-
-fn closed(days: DateRange) -> Season {
-  Season { first: days.first, last: days.last, start_weekdays: [], end_weekdays: [] }
+  blocked = closures.flat_map(closure => closure.first.through(closure.last))
+  Rules { ..cottage(terms), earliest: open.first, latest: open.last, blocked }
 }
 
 fn dates(first: Str, last: Str) -> DateRange { DateRange { first: date(first), last: date(last) } }

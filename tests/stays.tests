@@ -301,7 +301,7 @@ test "a new season drops a stay, and names the end at fault" {
     == "last day, 2027-07-12: a range can't end on this weekday"
 }
 
-test "a cottage can open for summers only, as README.md says" {
+test "seasons can keep changeovers to the summers" {
   closed = Season {
     first: date("0000-01-01"),
     last: date("9999-12-31"),
