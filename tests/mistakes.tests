@@ -1,0 +1,37 @@
+// Gives the picker bookings and seasons that are wrong, and reads what it says of them.
+import rangepicker { Booking, Picker, Season, StayTerms }
+import ../helpers { date, july }
+import ./cottage { booking, cottage, stay }
+
+fn taking(edit picker: Picker, terms: StayTerms) -> Text {
+  _ = picker.set_rules(cottage(terms)) catch mistake { return "{mistake}" }
+  "accepted"
+}
+
+test "the first backward booking is named, and the old rules stay until it's gone" {
+  var picker = Picker(cottage(StayTerms {}))
+  picker.choose(stay(10, 17))
+  bookings: List<Booking> = [
+    booking(10, 17),
+    Booking { arrival: date("2026-03-09"), departure: date("2026-03-02") },
+    Booking { arrival: date("2026-01-05"), departure: date("2026-01-04") },
+  ]
+
+  expect taking(edit picker, StayTerms { bookings })
+    == "the booking from 2026-03-09 to 2026-03-02 ends before it begins"
+  expect picker.range() == stay(10, 17) and picker.rules() == cottage(StayTerms {})
+
+  expect taking(edit picker, StayTerms { bookings: [booking(10, 17)] }) == "accepted"
+  expect picker.selection == :nothing
+}
+
+test "a bad season is named, and a minimum below 1 comes before backward dates" {
+  var picker = Picker(cottage(StayTerms {}))
+  backward = Season { first: date("2027-08-31"), last: july(1) }
+  expect taking(edit picker, StayTerms { seasons: [backward] })
+    == "the season from 2027-08-31 to 2027-07-01 ends before it begins"
+
+  september = Season { first: date("2027-09-01"), last: date("2027-09-30"), min_nights: 0 }
+  expect taking(edit picker, StayTerms { seasons: [backward, september] })
+    == "the season from 2027-09-01 to 2027-09-30 has a minimum of less than 1 night"
+}
