@@ -35,3 +35,43 @@ test "a bad season is named, and a minimum below 1 comes before backward dates" 
   expect taking(edit picker, StayTerms { seasons: [backward, september] })
     == "the season from 2027-09-01 to 2027-09-30 has a minimum of less than 1 night"
 }
+
+type Day = Int where 1 <= it <= 31
+type Minimum = Int where -1 <= it <= 7
+
+test "of the bookings and seasons with the leading mistake, the first listed is named" (
+  booked: [(Day, Day)],
+  spells: [(Day, Day, Minimum?)],
+) {
+  var terms = StayTerms {
+    bookings: booked.map(((arrival, departure)) => booking(arrival, departure)),
+    seasons: spells.map(((first, last, least)) => {
+      Season { first: july(first), last: july(last), min_nights: least.map(nights => Int(nights)) }
+    }),
+  }
+
+  // Mending each one in turn brings up the next, until the rules are accepted.
+  var picker = Picker(cottage(StayTerms {}))
+  for at, (arrival, departure) in booked {
+    if arrival <= departure { continue }
+    expect taking(edit picker, terms)
+      == "the booking from {july(arrival)} to {july(departure)} ends before it begins"
+    terms.bookings[at].departure = july(arrival)
+  }
+
+  for at, (first, last, least) in spells {
+    if least is not some(-1 | 0) { continue }
+    expect taking(edit picker, terms)
+      == "the season from {july(first)} to {july(last)} has a minimum of less than 1 night"
+    terms.seasons[at].min_nights = 1
+  }
+
+  for at, (first, last, _) in spells {
+    if first <= last { continue }
+    expect taking(edit picker, terms)
+      == "the season from {july(first)} to {july(last)} ends before it begins"
+    terms.seasons[at].last = july(first)
+  }
+
+  expect taking(edit picker, terms) == "accepted"
+}
