@@ -80,7 +80,9 @@ fn main() {
 
 What a season gives replaces the year-round rule, whether it's stricter or looser. The arrival date decides the minimum and the start weekdays, and the departure date decides the end weekdays. Where seasons overlap, each of the three comes from the last-listed one that gives it. An empty list closes a season to arrivals or to departures, though a stay may run through it. If its minimum is above `max_nights`, nobody can arrive under it, except to fill a gap.
 
-Terms fail with `InvalidRules` if a `min_nights` is below 1, `max_nights` is below the year-round minimum, or a booking or a season ends before it begins. They add three cases of `Reason`: `:night_booked(date)`, `:too_few_nights(n)` and `:too_many_nights(n)`.
+Terms fail with `InvalidRules` if a `min_nights` is below 1, `max_nights` is below the year-round minimum, or a booking or a season ends before it begins. A bad booking or season is named by its two dates, in `:booking_ends_before_it_begins(arrival, departure)`, `:season_min_nights_below_one(first, last)` or `:season_ends_before_it_begins(first, last)`. They're looked for in that order, and if several have the mistake, the first listed is named.
+
+Terms add three cases of `Reason`: `:night_booked(date)`, `:too_few_nights(n)` and `:too_many_nights(n)`.
 
 With 5,000 bookings and 500 seasons, taking the rules and drawing a year takes a millisecond or two. If you have tens of thousands of seasons, list them in date order where you can, since they're much slower to take in otherwise.
 
@@ -157,13 +159,14 @@ They're about the last rules that the picker accepted. A new booking or blocked 
 - A cell is marked as today, focused, previewed or chosen exactly when it is, in any month. A blocked day is never available, previewed or chosen. A cell says that its night, or the night before, is booked exactly when a booking takes it.
 - Each month's grid holds every one of its dates exactly once, under the right weekday. Its headings run in order from `week_start`, and it has no blank week.
 - The picker shows `months_shown` months in a row, and the focused day's month is always one of them. It opens where NOTES.md says, and each key, hover and click moves the focus and the months as this page and NOTES.md say.
-- Rules are refused as invalid in just the cases listed above, and the mistake that's named is one that they have. Rules without stay terms are refused only if `min_days` is below 1 or they'd allow no range. Changing `today`, `earliest`, `latest` or `blocked` never makes valid rules invalid.
+- Rules are refused as invalid in just the cases listed above, and the mistake that's named is one that they have. Any dates in it are those of a listed booking or season with that mistake. Rules without stay terms are refused only if `min_days` is below 1 or they'd allow no range. Changing `today`, `earliest`, `latest` or `blocked` never makes valid rules invalid.
 - No call panics, given arguments that fit their types.
 
 The proofs take std's date arithmetic as given. They cover the values that the package returns. They don't cover how you draw those, how much memory or time a call takes, or that it ends. None of these rules is left to a check at run time.
 
 Only tested:
 - The English words of each `Reason` and `InvalidRules`, and how a range and a `Fault` print. The proofs stop at the case, such as `:in_the_past`.
+- Which mistake is named when rules have several, and that it's the first listed booking or season to have it.
 - The defaults, such as all weekdays, no maximum and `fill_gaps` being off. The proofs start from the values that the picker is given.
 - That each `Weekday` has the right name. The proofs know a weekday by its number.
 - That the proofs' definitions mean what SPEC.md does. A model that tries every range, with no date arithmetic, is compared with the cells and the ends at fault inside one month, and across a month's end, a year's end and a leap day. For stays, it's compared with the reasons and the soonest ends too.

@@ -43,9 +43,9 @@ pub type InvalidRules =
   | no_end_weekdays
   | min_nights_below_one
   | max_nights_below_min
-  | booking_ends_before_it_begins
-  | season_min_nights_below_one
-  | season_ends_before_it_begins
+  | booking_ends_before_it_begins(arrival: Date, departure: Date)
+  | season_min_nights_below_one(first: Date, last: Date)
+  | season_ends_before_it_begins(first: Date, last: Date)
 
 InvalidRules is Shown {
   fn text(self) -> Text {
@@ -56,9 +56,12 @@ InvalidRules is Shown {
       :no_end_weekdays => "end_weekdays is empty"
       :min_nights_below_one => "min_nights is less than 1"
       :max_nights_below_min => "max_nights is less than min_nights"
-      :booking_ends_before_it_begins => "a booking ends before it begins"
-      :season_min_nights_below_one => "a season's min_nights is less than 1"
-      :season_ends_before_it_begins => "a season ends before it begins"
+      :booking_ends_before_it_begins(arrival, departure) =>
+        "the booking from {arrival} to {departure} ends before it begins"
+      :season_min_nights_below_one(first, last) =>
+        "the season from {first} to {last} has a minimum of less than 1 night"
+      :season_ends_before_it_begins(first, last) =>
+        "the season from {first} to {last} ends before it begins"
     }
   }
 }
@@ -126,7 +129,7 @@ Reason is Shown {
 // The rest says what the rules mean. Claims are written in these terms, and no code calls them.
 
 pub spec fn Rules.is_valid(self) -> Bool {
-  every mistake in InvalidRules.all { not @has_mistake(mistake) }
+  every mistake: InvalidRules { not @has_mistake(mistake) }
 }
 
 pub spec fn Rules.has_mistake(self, mistake: InvalidRules) -> Bool {

@@ -29,13 +29,19 @@ test reason_in_words {
 fn mistake_in_words(mistake: InvalidRules) -> Text { "{mistake}" }
 
 test mistake_in_words {
-  :min_days_below_one            => "min_days is less than 1"
-  :max_days_below_min            => "max_days is less than min_days"
-  :no_start_weekdays             => "start_weekdays is empty"
-  :no_end_weekdays               => "end_weekdays is empty"
-  :min_nights_below_one          => "min_nights is less than 1"
-  :max_nights_below_min          => "max_nights is less than min_nights"
-  :booking_ends_before_it_begins => "a booking ends before it begins"
-  :season_min_nights_below_one   => "a season's min_nights is less than 1"
-  :season_ends_before_it_begins  => "a season ends before it begins"
+  :min_days_below_one   => "min_days is less than 1"
+  :max_days_below_min   => "max_days is less than min_days"
+  :no_start_weekdays    => "start_weekdays is empty"
+  :no_end_weekdays      => "end_weekdays is empty"
+  :min_nights_below_one => "min_nights is less than 1"
+  :max_nights_below_min => "max_nights is less than min_nights"
 }
+
+expect mistake_in_words(:booking_ends_before_it_begins(july(9), july(2)))
+  == "the booking from 2027-07-09 to 2027-07-02 ends before it begins"
+
+expect mistake_in_words(:season_min_nights_below_one(july(2), july(9)))
+  == "the season from 2027-07-02 to 2027-07-09 has a minimum of less than 1 night"
+
+expect mistake_in_words(:season_ends_before_it_begins(july(9), july(2)))
+  == "the season from 2027-07-09 to 2027-07-02 ends before it begins"

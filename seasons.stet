@@ -31,6 +31,9 @@ pub fn Seasons.new(rules: Rules) -> Seasons {
     result.is_closed_to_departures(day) == rules.is_closed_to_departures(day)
   }
 
+  // Only a season can close a day, since the year-round lists of weekdays aren't empty.
+  prove not rules.has_mistake(:no_start_weekdays) and not rules.has_mistake(:no_end_weekdays)
+
   // Without stay terms, a range may be of one day, which has no night.
   var min_nights = Timeline<Int>.new(rules.stay_terms?.min_nights else 0)
   var start_weekdays = Timeline<List<Weekday>>.new(rules.start_weekdays)
@@ -52,6 +55,7 @@ pub fn Seasons.new(rules: Rules) -> Seasons {
           == stay.end_weekdays_under(terms.seasons[..at], rules.end_weekdays, day)
       }
 
+      prove not terms.has_mistake(:season_ends_before_it_begins(season.first, season.last))
       (first, last) = (season.first.day_number(), season.last.day_number())
       if season.min_nights is some(nights) { min_nights.set(first, last, nights) }
       if season.start_weekdays is some(weekdays) { start_weekdays.set(first, last, weekdays) }

@@ -29,21 +29,21 @@ pub data Season {
 }
 
 internal fn StayTerms.mistake(self) -> InvalidRules? {
-  claim (result is none) == every mistake in InvalidRules.all { not @has_mistake(mistake) }
+  claim (result is none) == every mistake: InvalidRules { not @has_mistake(mistake) }
   claim if result is some(mistake) { @has_mistake(mistake) }
 
   if @min_nights < 1 { return :min_nights_below_one }
   if @max_nights is some(most) and most < @min_nights { return :max_nights_below_min }
-  if @bookings.any(booking => booking.departure.is_before(booking.arrival)) {
-    return :booking_ends_before_it_begins
+  if @bookings.first_where(booking => booking.departure.is_before(booking.arrival)) is some(bad) {
+    return :booking_ends_before_it_begins(bad.arrival, bad.departure)
   }
 
-  if @seasons.any(season => season.min_nights is some(least) and least < 1) {
-    return :season_min_nights_below_one
+  if @seasons.first_where(season => season.min_nights is some(least) and least < 1) is some(bad) {
+    return :season_min_nights_below_one(bad.first, bad.last)
   }
 
-  if @seasons.any(season => season.last.is_before(season.first)) {
-    return :season_ends_before_it_begins
+  if @seasons.first_where(season => season.last.is_before(season.first)) is some(bad) {
+    return :season_ends_before_it_begins(bad.first, bad.last)
   }
 
   none
@@ -55,13 +55,13 @@ pub spec fn StayTerms.has_mistake(self, mistake: InvalidRules) -> Bool {
   match mistake {
     :min_nights_below_one => @min_nights < 1
     :max_nights_below_min => @max_nights is some(most) and most < @min_nights
-    :booking_ends_before_it_begins => any booking in @bookings {
-      precedes(booking.departure, booking.arrival)
+    :booking_ends_before_it_begins(arrival, departure) =>
+      precedes(departure, arrival) and @bookings.has(Booking { arrival, departure })
+    :season_min_nights_below_one(first, last) => any season in @seasons {
+      season.has_dates(first, last) and season.min_nights is some(least) and least < 1
     }
-    :season_min_nights_below_one => any season in @seasons {
-      season.min_nights is some(least) and least < 1
-    }
-    :season_ends_before_it_begins => any season in @seasons { precedes(season.last, season.first) }
+    :season_ends_before_it_begins(first, last) => precedes(last, first)
+      and any season in @seasons { season.has_dates(first, last) }
     else => false
   }
 }
@@ -110,6 +110,10 @@ pub spec fn end_weekdays_under(seasons: [Season], year_round: [Weekday], day: Da
   season = seasons.last() else return year_round
   if season.covers(day) and season.end_weekdays is some(weekdays) { return weekdays }
   end_weekdays_under(seasons[..seasons.size - 1], year_round, day)
+}
+
+pub spec fn Season.has_dates(self, first: Date, last: Date) -> Bool {
+  @first == first and @last == last
 }
 
 pub spec fn Season.covers(self, day: Date) -> Bool { is_within(day, @first, @last) }

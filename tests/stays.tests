@@ -153,7 +153,7 @@ test "a booking may be in the past, but can't end before it begins" {
   expect Picker(cottage(StayTerms { bookings: [past] })).refusal(july(3)) is none
   expect Picker(cottage(StayTerms {
     bookings: [past, booking(12, 10)],
-  })) fails :booking_ends_before_it_begins
+  })) fails :booking_ends_before_it_begins(july(12), july(10))
 }
 
 // Returns whether the night before a day is booked, and whether its own is.
@@ -211,11 +211,11 @@ test "a season may be in the past, but needs a night and its dates in order" {
   expect Picker(two_to_fourteen([past])).refusal(july(1)) is none
   expect Picker(two_to_fourteen([
     Season { ..past, min_nights: 0 },
-  ])) fails :season_min_nights_below_one
+  ])) fails :season_min_nights_below_one(past.first, past.last)
   expect Picker(two_to_fourteen([
     past,
     Season { first: august(31), last: july(1) },
-  ])) fails :season_ends_before_it_begins
+  ])) fails :season_ends_before_it_begins(august(31), july(1))
 }
 
 fn summer() -> Season {
