@@ -211,7 +211,14 @@ fn Terms.opening_day(self) -> Day {
   if @latest() < @earliest() { @today } else { @today.clamp(@earliest(), @latest()) }
 }
 
-data Model { terms: Terms, focus: Day, first: Day? = none, last: Day? = none }
+data Model {
+  terms: Terms,
+  focus: Day,
+  first: Day? = none,
+  last: Day? = none,
+  // The latest range to be finished, until it's cleared or ruled out. Escape goes back to it.
+  kept: (Day, Day)? = none,
+}
 
 // Returns the first day that's waiting, if this day is judged as its last.
 fn Model.first_for(self, day: Day) -> Day? {
@@ -225,27 +232,38 @@ fn Model.is_available(self, day: Day) -> Bool {
 fn Model.click(edit self, day: Day) {
   @focus = day
   if not @is_available(day) { return }
-  if @first_for(day) is none {
+  if @first_for(day) is some(first) {
+    @last = day
+    @kept = (first, day)
+  } else {
     @first = day
     @last = none
-  } else {
-    @last = day
   }
+}
+
+fn Model.escape(edit self) {
+  @first = @kept.map(range => range.0)
+  @last = @kept.map(range => range.1)
 }
 
 fn Model.clear(edit self) {
   @first = none
   @last = none
+  @kept = none
 }
 
 fn Model.choose(edit self, first: Day, last: Day) -> (RangeEnd, Day)? {
   fault = @terms.fault(first, last)
-  if fault is none { self = Model { terms: @terms, focus: first, first, last } }
+  if fault is none {
+    self = Model { terms: @terms, focus: first, first, last, kept: (first, last) }
+  }
+
   fault
 }
 
 fn Model.change_terms(edit self, terms: Terms) -> (RangeEnd, Day)? {
   @terms = terms
+  if @kept is some((first, last)) and not terms.allows(first, last) { @kept = none }
   fault = terms.fault(try @first, @last)
   if fault is not none { @clear() }
   fault
@@ -306,11 +324,12 @@ type Step =
   | hover(Day)
   | enter
   | escape
+  | clear
   | choose(Day, Day)
   | change_terms(Terms)
+  | block_only(Day)
 
-test "every cell agrees with the model after every step" (terms: Terms, steps: List<Step>) {
-  window = each(Window.all)
+fn expect_same_steps(terms: Terms, steps: [Step], window: Window) {
   var picker = Picker(terms.rules(window), months_shown: 2)
   var model = Model { terms, focus: terms.today }
   expect picker.focus() == window.date(terms.opening_day())
@@ -343,20 +362,60 @@ test "every cell agrees with the model after every step" (terms: Terms, steps: L
       }
       :escape => {
         _ = picker.press(:escape)
-        if model.last is none { model.clear() }
+        model.escape()
+      }
+      :clear => {
+        picker.clear()
+        model.clear()
       }
       :choose(first, last) => {
         range = DateRange { first: window.date(first), last: window.date(last) }
         fault = choose_fault(edit picker, range)
         expect_same_fault(fault, model.choose(first, last), picker.rules(), window)
       }
-      :change_terms(changed) => {
-        fault = picker.set_rules(changed.rules(window))
-        expect_same_fault(fault, model.change_terms(changed), picker.rules(), window)
+      :change_terms(changed) => change_both(edit picker, edit model, changed, window)
+      :block_only(day) => {
+        changed = Terms { ..model.terms, blocked: [day] }
+        change_both(edit picker, edit model, changed, window)
       }
     }
 
     expect_same_cells(picker, model, window)
+  }
+}
+
+fn change_both(edit picker: Picker, edit model: Model, terms: Terms, window: Window) {
+  fault = picker.set_rules(terms.rules(window))
+  expect_same_fault(fault, model.change_terms(terms), picker.rules(), window)
+}
+
+test "every cell agrees with the model after every step" (terms: Terms, steps: List<Step>) {
+  expect_same_steps(terms, steps, each(Window.all))
+}
+
+type FewSteps = List<Step> where it.size <= 4
+
+// Generated steps seldom set a range aside, so here they come after that.
+test "Escape agrees with the model, whatever happens after a range is set aside" (
+  range: Span,
+  restart: Day,
+  between: FewSteps,
+) {
+  before: List<Step> = [:choose(range.first, range.last()), :click(restart)]
+  expect_same_steps(any_range(), before + between + [:escape], each(Window.all))
+}
+
+fn any_range() -> Terms {
+  Terms {
+    today: 1,
+    period: :any_time,
+    limits: none,
+    blocked: [],
+    min_days: 1,
+    lengths: none,
+    no_start_on: [],
+    no_end_on: [],
+    letting: none,
   }
 }
 
@@ -402,13 +461,8 @@ fn Terms.arrival_reason(self, day: Day, window: Window) -> Reason? {
 // Generated terms often allow nothing, so here the stay terms do nearly all of the refusing.
 fn Letting.with_few_rules(self, blocked: Day?, no_end_on: ClosedWeekdays) -> Terms {
   Terms {
-    today: 1,
-    period: :any_time,
-    limits: none,
+    ..any_range(),
     blocked: if blocked is some(day) { [day] } else { [] },
-    min_days: 1,
-    lengths: none,
-    no_start_on: [],
     no_end_on,
     letting: self,
   }
