@@ -14,9 +14,10 @@ None.
 8. I'm told to change my last day only if some other last day would do.
 9. The passing of time never makes my rules invalid.
 10. My stay never takes a booked night, even if the booking comes in while I'm choosing.
-11. Rules without stay terms are written as they were before there were any, and give the same answers.
+11. Rules without stay terms are written as they were before there were any, and give the same answers about every day and range.
 12. With `fill_gaps` on, a whole gap is never kept from me for being too short.
-13. Rules that don't use `fill_gaps` are written as they were before it, and give the same answers.
+13. Rules that don't use `fill_gaps` are written as they were before it, and give the same answers about every day and range.
+14. Escape never brings back a range that the present rules don't allow.
 
 ## Other rules
 - A picker opens on today, or on `earliest` or `latest` if today is outside them. If `latest` is before `earliest`, it opens on today. When several months are shown, the others come before that month for a `:past` period, and after it otherwise.

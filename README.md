@@ -128,11 +128,15 @@ fn main() {
 |-|-|
 | `click(day)` | Chooses the first day, and then the last. Another click starts a new range, and so does one before a first day that's waiting. It returns `:started(day)`, `:finished(range)` or `:refused(reason)` |
 | `hover(day)` | Moves the focus. Once there's a first day, the range up to the focus is previewed if it's allowed |
-| `press(key)` | `:left` and `:right` move a day, `:up` and `:down` a week, and `:home` and `:end` to the ends of the week. `:page_up` and `:page_down` turn a month, and `:shift_page_up` and `:shift_page_down` a year. `:enter` clicks the focused day, and `:escape` gives up a started range |
+| `press(key)` | `:left` and `:right` move a day, `:up` and `:down` a week, and `:home` and `:end` to the ends of the week. `:page_up` and `:page_down` turn a month, and `:shift_page_up` and `:shift_page_down` a year. `:enter` clicks the focused day, and `:escape` gives up a started range, and brings back any finished one that it replaced |
 | `go_to(day)` | Focuses a day and shows its month |
-| `clear()` | Forgets the selection. Give it a button, since it's how someone without a keyboard takes back a first day to start on a later one |
+| `clear()` | Forgets the selection, and any range that was set aside. Give it a button, since it's how someone without a keyboard takes back a first day to start on a later one |
 | `choose(range)` | Sets a typed or saved range, or fails with a `Fault` if it isn't allowed |
 | `set_rules(rules)` | Takes new rules, as after midnight or someone else's booking. If they rule out the selection, it clears all of it and returns a `Fault`. If they're invalid, it fails with `InvalidRules`, and **the old rules and selection stay,** so stop taking choices |
+
+When a click or Enter starts a range, any finished one is set aside, and no longer counts as chosen. Escape brings it back, even if the waiting first day has since moved earlier, and leaves the focus where it is. It's silently forgotten when another range is finished or accepted by `choose`, when you call `clear()`, or when new rules rule out either it or the waiting first day.
+
+**The picker can't tell a double click or a held key from a deliberate repeat,** so filter those out before you call `click` or press `:enter`. Otherwise a repeat on the last day can start a new range there, and if one day is long enough, a further repeat finishes it, and the old range is gone.
 
 A `Fault` tells a form which field to mark. It has the `end` at fault (`:first` or `:last`), that end's `date` and the `reason`, and prints as "last day, 2027-07-10: this day is blocked". The first day is at fault if it wouldn't be offered as a start, even if that's only because it has no allowed end. So the last day is at fault only if another last day would do.
 
@@ -153,6 +157,7 @@ They're about the last rules that the picker accepted. A new booking or blocked 
 - A finished stay has at least one night and overlaps no booking.
 - With `fill_gaps` on, a whole gap is allowed unless a maximum, the period, `earliest`, `latest` or a blocked day rules it out, or its opening day is closed to arrivals, or its closing day to departures. Turning the setting on takes no stay away, and adds only whole gaps. If you're told to take a gap whole, that stay is allowed, and is the only one from its opening day.
 - A click is accepted exactly when its cell is available, and a refused one leaves the selection alone. An accepted one finishes the range if its day is judged as an end, and otherwise makes it the first day. Enter does just what a click on the focused day does.
+- Escape brings back the range that was set aside, and moves neither the focus nor the months. That range is always one that the present rules allow, and it's forgotten in just the cases listed above.
 - The reason from a cell, a click, `choose` or `set_rules` is true. If several apply to that day, it's the first in the order of `Reason.position` in rules.stet.
 - A `Fault` names the first day exactly when that has no allowed end, and gives the date of the end that it names. If it names the last day, some other last day would do.
 - If `latest` is before `earliest`, no day is available and nothing stays chosen.
@@ -170,7 +175,7 @@ Only tested:
 - The defaults, such as all weekdays, no maximum and `fill_gaps` being off. The proofs start from the values that the picker is given.
 - That each `Weekday` has the right name. The proofs know a weekday by its number.
 - That the proofs' definitions mean what SPEC.md does. A model that tries every range, with no date arithmetic, is compared with the cells and the ends at fault inside one month, and across a month's end, a year's end and a leap day. For stays, it's compared with the reasons and the soonest ends too.
-- That rules without stay terms, or without `fill_gaps`, give the answers that they gave before those were added. The package's tests from then still pass.
+- That rules without stay terms, or without `fill_gaps`, allow the ranges that they did before those were added.
 - That the way to close shown above takes away each stay with a closed day in it, and no other. The proofs start from the list of blocked days.
 - The largest input. A script checks all 120,000 months with 900,000 blocked days, with and without a first day waiting, and the end at fault in a range from each day. It takes about five seconds. Another times a year with 5,000 bookings and 500 seasons, checks all the months with 260,000 of each, and takes each of 900,000 gaps whole.
 - The demo.

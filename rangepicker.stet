@@ -50,10 +50,16 @@ pub type Outcome = started(Date) | finished(DateRange) | refused(Reason)
 pub type Picker {
   availability: Availability,
   pub readonly selection: Selection,
+  // The finished range that a waiting first day replaced, which Escape brings back.
+  set_aside: DateRange? = none,
   view: View,
   week_start: Weekday,
 }
   claim @selection.is_allowed_by(@availability.rules)
+  // Escape never brings back a range that the present rules don't allow.
+  claim if @set_aside is some(range) {
+    @selection is :started(_) and @availability.rules.allows(range.first, range.last)
+  }
   // Nobody is ever left holding a range that runs backward or has a blocked day in it.
   claim if @selection is :finished(range) {
     range.first <= range.last
@@ -123,7 +129,7 @@ pub fn Picker.months(self) -> List<YearMonth> {
 
 // Moves the focus to a day, and brings its month into view.
 pub fn Picker.go_to(edit self, day: Date) {
-  claim @focus() == day and @selection == old @selection and @rules() == (old self).rules()
+  claim @focus() == day and @has_same_choice(old self) and @rules() == (old self).rules()
   claim @view.has_moved_to(day, old @view)
 
   @view.move_to(day)
@@ -135,7 +141,7 @@ pub fn Picker.go_to(edit self, day: Date) {
 pub fn Picker.hover(edit self, day: Date) {
   claim @focus() == if (old self).months().has(day.year_month()) { day } else { (old self).focus() }
   claim @view.first_month == old @view.first_month
-  claim @selection == old @selection and @rules() == (old self).rules()
+  claim @has_same_choice(old self) and @rules() == (old self).rules()
 
   if @view.shows(day) { @go_to(day) }
 }
@@ -285,7 +291,7 @@ fn Picker.cells_of(self, week: layout.Week) -> [Cell?; 7] {
 }
 
 // Chooses the last day if a first one is waiting and this day isn't before it, and otherwise starts
-// a new range. The day gets the focus even if it's refused.
+// a new range, which sets any finished one aside. The day gets the focus even if it's refused.
 pub fn Picker.click(edit self, day: Date) -> Outcome {
   claim @focus() == day and @rules() == (old self).rules()
   claim @has_clicked(day, result, old self)
@@ -298,9 +304,11 @@ pub fn Picker.click(edit self, day: Date) -> Outcome {
   if @refusal(day) is some(reason) { return :refused(reason) }
   if @selection.ending_on(day) is some(range) {
     @selection = :finished(range)
+    @set_aside = none
     return :finished(range)
   }
 
+  if @selection is :finished(range) { @set_aside = range }
   @selection = :started(day)
   :started(day)
 }
@@ -309,21 +317,27 @@ pub fn Picker.click(edit self, day: Date) -> Outcome {
 spec fn Picker.has_clicked(self, day: Date, outcome: Outcome, before: Picker) -> Bool {
   @view.has_moved_to(day, before.view)
     and if before.refusal(day) is some(reason) {
-      outcome == :refused(reason) and @selection == before.selection
+      outcome == :refused(reason) and @has_same_choice(before)
     } else if before.selection is :started(first) and not precedes(day, first) {
       outcome == :finished(DateRange { first, last: day })
         and @selection == :finished(DateRange { first, last: day })
     } else {
-      outcome == :started(day) and @selection == :started(day)
+      outcome == :started(day)
+        and @selection == :started(day)
+        and @set_aside == (before.range() else before.set_aside)
     }
 }
 
+spec fn Picker.has_same_choice(self, before: Picker) -> Bool {
+  @selection == before.selection and @set_aside == before.set_aside
+}
+
 // Enter clicks the focused day, and is the only key with an outcome. Escape gives up a range that's
-// been started, but keeps a finished one. The others move the focus.
+// been started, and brings back any that was set aside for it. The others move the focus.
 pub fn Picker.press(edit self, key: Key) -> Outcome? {
   claim @rules() == (old self).rules()
   claim (result is not none) == (key is :enter)
-  claim key is :enter | :escape or @selection == old @selection
+  claim key is :enter | :escape or @has_same_choice(old self)
   claim match key {
     :left => @view.has_stepped(-1, old @view)
     :right => @view.has_stepped(1, old @view)
@@ -337,7 +351,8 @@ pub fn Picker.press(edit self, key: Key) -> Outcome? {
     :shift_page_down => @view.has_turned(12, old @view)
     :enter => result is some(outcome) and @has_clicked((old self).focus(), outcome, old self)
     :escape => identical(@view, old @view)
-      and @selection == if old @selection is :started(_) { :nothing } else { old @selection }
+      and @selection is not :started(_)
+      and @range() == ((old self).range() else old @set_aside)
   }
 
   column = layout.column_of(@focus(), @week_start)
@@ -353,7 +368,9 @@ pub fn Picker.press(edit self, key: Key) -> Outcome? {
     :shift_page_up => @view.turn(-12)
     :shift_page_down => @view.turn(12)
     :enter => return @click(@focus())
-    :escape => if @selection is :started(_) { @clear() }
+    :escape => if @selection is :started(_) {
+      @selection = if @set_aside.take() is some(range) { :finished(range) } else { :nothing }
+    }
   }
 
   none
@@ -372,11 +389,13 @@ pub fn Picker.choose(edit self, range: DateRange) fails Fault {
 
   if @availability.fault(:finished(range)) is some(fault) { fail fault }
   @selection = :finished(range)
+  @set_aside = none
   @go_to(range.first)
 }
 
 // Replaces the rules, as when midnight passes or someone else books a day. If they no longer allow
-// the selection, it's cleared, and the result says which end is at fault, and why.
+// the selection, it's cleared, and the result says which end is at fault, and why. A range that was
+// set aside is silently forgotten if they rule out either it or the selection.
 pub fn Picker.set_rules(edit self, take rules: Rules) -> Fault? fails InvalidRules {
   claim succeeds == (old rules).is_valid()
   claim if fails InvalidRules(mistake) { (old rules).has_mistake(mistake) }
@@ -386,6 +405,17 @@ pub fn Picker.set_rules(edit self, take rules: Rules) -> Fault? fails InvalidRul
     @rules() == old rules
       and (result is none) == (old @selection).is_allowed_by(old rules)
       and @selection == if result is none { old @selection } else { :nothing }
+  }
+
+  claim if succeeds {
+    @set_aside
+      == if result is none
+          and old @set_aside is some(range)
+          and @rules().allows(range.first, range.last) {
+            old @set_aside
+          } else {
+            none
+          }
   }
 
   claim if succeeds and result is some(fault) {
@@ -400,12 +430,17 @@ pub fn Picker.set_rules(edit self, take rules: Rules) -> Fault? fails InvalidRul
   availability = Availability(rules)
   fault = availability.fault(@selection)
   if fault is not none { @clear() }
+  if @set_aside is some(range) and availability.fault(:finished(range)) is not none {
+    @set_aside = none
+  }
+
   @availability = availability
   fault
 }
 
 pub fn Picker.clear(edit self) {
-  claim identical(self, Picker { ..old self, selection: :nothing })
+  claim identical(self, Picker { ..old self, selection: :nothing, set_aside: none })
 
   @selection = :nothing
+  @set_aside = none
 }
