@@ -18,6 +18,7 @@ None.
 12. With `fill_gaps` on, a whole gap is never kept from me for being too short.
 13. Rules that don't use `fill_gaps` are written as they were before it, and give the same answers about every day and range.
 14. Escape never brings back a range that the present rules don't allow.
+15. I'm never told that the weekday is wrong on a day that's closed whatever its weekday.
 
 ## Other rules
 - A picker opens on today, or on `earliest` or `latest` if today is outside them. If `latest` is before `earliest`, it opens on today. When several months are shown, the others come before that month for a `:past` period, and after it otherwise.

@@ -251,11 +251,12 @@ pub spec fn Rules.is_booked(self, night: Date) -> Bool {
   @stay_terms is some(terms) and terms.is_booked(night)
 }
 
-// Whether a reason for refusing `day` as a first day is a true one.
+// Whether a reason for refusing `day` as a first day is a true one. The weekday is never to blame
+// on a day that's closed whatever its weekday.
 pub spec fn Rules.explains_start(self, reason: Reason, day: Date) -> Bool {
   match reason {
     :night_booked(night) => night == day and @is_booked(night)
-    :not_a_start_weekday => not @is_start_weekday(day)
+    :not_a_start_weekday => not @is_start_weekday(day) and not @is_closed_to_arrivals(day)
     :no_possible_end => not @has_end(day)
     else => @explains_day(reason, day)
   }
@@ -280,7 +281,7 @@ pub spec fn Rules.explains_end(self, reason: Reason, first: Date, last: Date) ->
     :too_many_nights(most) => @stay_terms is some(terms)
       and terms.max_nights == some(most)
       and night_count(first, last) > most
-    :not_an_end_weekday => not @is_end_weekday(last)
+    :not_an_end_weekday => not @is_end_weekday(last) and not @is_closed_to_departures(last)
     else => @explains_day(reason, last)
   }
 }
