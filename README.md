@@ -82,7 +82,7 @@ What a season gives replaces the year-round rule, whether it's stricter or loose
 
 Terms fail with `InvalidRules` if a `min_nights` is below 1, `max_nights` is below the year-round minimum, or a booking or a season ends before it begins. A bad booking or season is named by its two dates, in `:booking_ends_before_it_begins(arrival, departure)`, `:season_min_nights_below_one(first, last)` or `:season_ends_before_it_begins(first, last)`. They're looked for in that order, and if several have the mistake, the first listed is named.
 
-Terms add three cases of `Reason`: `:night_booked(date)`, `:too_few_nights(n)` and `:too_many_nights(n)`.
+Terms add the reasons `:night_booked(date)`, `:too_few_nights(n)` and `:too_many_nights(n)`. Where the list of weekdays in force is empty, `:closed_to_arrivals` takes the place of `:not_a_start_weekday`, and `:closed_to_departures` that of `:not_an_end_weekday`.
 
 With 5,000 bookings and 500 seasons, taking the rules and drawing a year takes a millisecond or two. If you have tens of thousands of seasons, list them in date order where you can, since they're much slower to take in otherwise.
 
@@ -159,6 +159,7 @@ They're about the last rules that the picker accepted. A new booking or blocked 
 - A click is accepted exactly when its cell is available, and a refused one leaves the selection alone. An accepted one finishes the range if its day is judged as an end, and otherwise makes it the first day. Enter does just what a click on the focused day does.
 - Escape brings back the range that was set aside, and moves neither the focus nor the months. That range is always one that the present rules allow, and it's forgotten in just the cases listed above.
 - The reason from a cell, a click, `choose` or `set_rules` is true. If several apply to that day, it's the first in the order of `Reason.position` in rules.stet.
+- The weekday is never blamed where the list of weekdays in force is empty, and only there is a day called closed to arrivals or to departures.
 - A `Fault` names the first day exactly when that has no allowed end, and gives the date of the end that it names. If it names the last day, some other last day would do.
 - If `latest` is before `earliest`, no day is available and nothing stays chosen.
 - A cell is marked as today, focused, previewed or chosen exactly when it is, in any month. A blocked day is never available, previewed or chosen. A cell says that its night, or the night before, is booked exactly when a booking takes it.

@@ -189,8 +189,8 @@ fn Availability.last_day_refusal(self, first: Date, last: Date) -> Reason? {
   if length < @rules.min_days { return :too_short(@rules.min_days) }
   if @rules.max_days is some(most) and length > most { return :too_long(most) }
   if @nights_refusal(first, length - 1) is some(reason) { return reason }
-  if not @seasons.is_end_weekday(last) { return :not_an_end_weekday }
-  none
+  if @seasons.is_end_weekday(last) { return none }
+  if @seasons.is_closed_to_departures(last) { :closed_to_departures } else { :not_an_end_weekday }
 }
 
 pub fn Availability.is_booked(self, night: Date) -> Bool {
@@ -226,7 +226,11 @@ fn Availability.first_day_refusal(self, day: Date) -> Reason? {
   if @day_refusal(day) is some(reason) { return reason }
   if @is_booked(day) { return :night_booked(day) }
   if not @seasons.is_start_weekday(day) and @offered_gap(day) is none {
-    return :not_a_start_weekday
+    return if @seasons.is_closed_to_arrivals(day) {
+      :closed_to_arrivals
+    } else {
+      :not_a_start_weekday
+    }
   }
 
   none

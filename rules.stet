@@ -91,6 +91,7 @@ pub type Reason =
   | too_late
   | blocked
   | night_booked(Date)
+  | closed_to_arrivals
   | not_a_start_weekday
   | no_possible_end
   | before_start
@@ -100,6 +101,7 @@ pub type Reason =
   | too_long(max_days: Int)
   | too_few_nights(min_nights: Int)
   | too_many_nights(max_nights: Int)
+  | closed_to_departures
   | not_an_end_weekday
 
 Reason is Shown {
@@ -111,6 +113,7 @@ Reason is Shown {
       :too_late => "this day is too late"
       :blocked => "this day is blocked"
       :night_booked(night) => "the night of {night} is booked"
+      :closed_to_arrivals => "this day is closed to arrivals"
       :not_a_start_weekday => "a range can't start on this weekday"
       :no_possible_end => "no allowed range starts on this day"
       :before_start => "this day is before the first day"
@@ -121,6 +124,7 @@ Reason is Shown {
       :too_few_nights(least) =>
         "a stay has to be at least {least.with_noun("night", "nights")} long"
       :too_many_nights(most) => "a stay can be at most {most.with_noun("night", "nights")} long"
+      :closed_to_departures => "this day is closed to departures"
       :not_an_end_weekday => "a range can't end on this weekday"
     }
   }
@@ -256,6 +260,7 @@ pub spec fn Rules.is_booked(self, night: Date) -> Bool {
 pub spec fn Rules.explains_start(self, reason: Reason, day: Date) -> Bool {
   match reason {
     :night_booked(night) => night == day and @is_booked(night)
+    :closed_to_arrivals => @is_closed_to_arrivals(day)
     :not_a_start_weekday => not @is_start_weekday(day) and not @is_closed_to_arrivals(day)
     :no_possible_end => not @has_end(day)
     else => @explains_day(reason, day)
@@ -281,6 +286,7 @@ pub spec fn Rules.explains_end(self, reason: Reason, first: Date, last: Date) ->
     :too_many_nights(most) => @stay_terms is some(terms)
       and terms.max_nights == some(most)
       and night_count(first, last) > most
+    :closed_to_departures => @is_closed_to_departures(last)
     :not_an_end_weekday => not @is_end_weekday(last) and not @is_closed_to_departures(last)
     else => @explains_day(reason, last)
   }
@@ -354,7 +360,7 @@ pub spec fn Reason.position(self) -> Int {
     :too_late => 4
     :blocked => 5
     :night_booked(_) => 6
-    :not_a_start_weekday => 7
+    :closed_to_arrivals | :not_a_start_weekday => 7
     :no_possible_end => 8
     :before_start => 9
     :crosses_blocked(_) => 10
@@ -363,7 +369,7 @@ pub spec fn Reason.position(self) -> Int {
     :too_long(_) => 13
     :too_few_nights(_) => 14
     :too_many_nights(_) => 15
-    :not_an_end_weekday => 16
+    :closed_to_departures | :not_an_end_weekday => 16
   }
 }
 

@@ -11,6 +11,7 @@ test reason_in_words {
   :too_late                  => "this day is too late"
   :blocked                   => "this day is blocked"
   :night_booked(july(10))    => "the night of 2027-07-10 is booked"
+  :closed_to_arrivals        => "this day is closed to arrivals"
   :not_a_start_weekday       => "a range can't start on this weekday"
   :no_possible_end           => "no allowed range starts on this day"
   :before_start              => "this day is before the first day"
@@ -23,6 +24,7 @@ test reason_in_words {
   :too_few_nights(7)         => "a stay has to be at least 7 nights long"
   :too_many_nights(1)        => "a stay can be at most 1 night long"
   :too_many_nights(14)       => "a stay can be at most 14 nights long"
+  :closed_to_departures      => "this day is closed to departures"
   :not_an_end_weekday        => "a range can't end on this weekday"
 }
 

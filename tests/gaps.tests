@@ -125,7 +125,7 @@ test "a season with no weekdays rules out a gap that opens or closes in it" {
   expect says(Picker(no_departures), july(10)) == "no allowed range starts on this day"
 
   no_arrivals = with_seasons([Season { first: july(10), last: july(10), start_weekdays: [] }])
-  expect says(Picker(no_arrivals), july(10)) == "a range can't start on this weekday"
+  expect says(Picker(no_arrivals), july(10)) == "this day is closed to arrivals"
 }
 
 test "a closed season doesn't rule out a gap that runs through it, or once it's overridden" {

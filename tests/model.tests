@@ -89,6 +89,14 @@ fn Letting.is_booked(self, night: Int) -> Bool {
   @bookings.any(span => span.first <= night < span.last())
 }
 
+fn Letting.has_no_arrivals(self, day: Day) -> Bool {
+  @spells_on(day).filter_map(spell => spell.start_on?.size).last() == some(0)
+}
+
+fn Letting.has_no_departures(self, day: Day) -> Bool {
+  @spells_on(day).filter_map(spell => spell.end_on?.size).last() == some(0)
+}
+
 fn Letting.fills_gap(self, arrival: Day, departure: Day) -> Bool {
   for night in arrival..departure {
     if @is_booked(night) { return false }
@@ -98,8 +106,8 @@ fn Letting.fills_gap(self, arrival: Day, departure: Day) -> Bool {
     and arrival < departure
     and @is_booked(arrival - 1)
     and @is_booked(departure)
-    and @spells_on(arrival).filter_map(spell => spell.start_on?.size).last() != some(0)
-    and @spells_on(departure).filter_map(spell => spell.end_on?.size).last() != some(0)
+    and not @has_no_arrivals(arrival)
+    and not @has_no_departures(departure)
 }
 
 fn Letting.allows(self, arrival: Day, departure: Day) -> Bool {
@@ -448,6 +456,7 @@ fn Terms.departure_reason(
     return :too_many_nights(letting.min_nights + lengths - 1)
   }
 
+  if letting.has_no_departures(departure) { return :closed_to_departures }
   if @is_end_weekday(departure) { none } else { :not_an_end_weekday }
 }
 
@@ -455,6 +464,7 @@ fn Terms.arrival_reason(self, day: Day, window: Window) -> Reason? {
   if @blocked.has(day) { return :blocked }
   if @is_booked(day) { return :night_booked(window.date(day)) }
   if @can_start(day) { return none }
+  if @letting is some(letting) and letting.has_no_arrivals(day) { return :closed_to_arrivals }
   if @is_start_weekday(day) { :no_possible_end } else { :not_a_start_weekday }
 }
 

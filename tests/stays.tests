@@ -259,7 +259,7 @@ test "an arrival isn't offered if a booking comes before the next season's end w
 test "a season with no weekdays closes its dates, unless a later one opens them" {
   closed = Season { first: july(17), last: july(17), start_weekdays: [], end_weekdays: [] }
   rules = two_to_fourteen([summer(), closed])
-  expect says(Picker(rules), july(17)) == "a range can't start on this weekday"
+  expect says(Picker(rules), july(17)) == "this day is closed to arrivals"
   expect arriving(july(10), rules).soonest_end() == july(24)
   expect says(Picker(rules), july(9)) == "no allowed range starts on this day"
 
@@ -320,8 +320,8 @@ test "seasons can keep changeovers to the summers" {
   rules = cottage(StayTerms { max_nights: 28, seasons: [closed, this_year, next_year] })
   expect says(Picker(rules), each(july(1), august(30), next_year.first)) == "available"
   expect says(Picker(rules), august(31)) == "no allowed range starts on this day"
-  expect says(Picker(rules), september(1)) == "a range can't start on this weekday"
-  expect says(arriving(august(30), rules), september(1)) == "a range can't end on this weekday"
+  expect says(Picker(rules), september(1)) == "this day is closed to arrivals"
+  expect says(arriving(august(30), rules), september(1)) == "this day is closed to departures"
 
   expect Picker(Rules { ..rules, start_weekdays: [] }) fails :no_start_weekdays
   expect Picker(Rules { ..rules, end_weekdays: [] }) fails :no_end_weekdays
