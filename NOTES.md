@@ -19,6 +19,7 @@ None.
 13. Rules that don't use `fill_gaps` are written as they were before it, and give the same answers about every day and range.
 14. Escape never brings back a range that the present rules don't allow.
 15. I'm never told that the weekday is wrong on a day that's closed whatever its weekday.
+16. When I'm told a minimum or a maximum, no stricter one applies to my stay.
 
 ## Other rules
 - A picker opens on today, or on `earliest` or `latest` if today is outside them. If `latest` is before `earliest`, it opens on today. When several months are shown, the others come before that month for a `:past` period, and after it otherwise.

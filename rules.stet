@@ -267,7 +267,8 @@ pub spec fn Rules.explains_start(self, reason: Reason, day: Date) -> Bool {
   }
 }
 
-// The same for `last`, as the end of a range from `first`.
+// The same for `last`, as the end of a range from `first`. A limit counts only if no stricter one
+// applies.
 pub spec fn Rules.explains_end(self, reason: Reason, first: Date, last: Date) -> Bool {
   match reason {
     :night_booked(night) => @is_booked(night) and is_night_of(night, first, last)
@@ -278,14 +279,19 @@ pub spec fn Rules.explains_end(self, reason: Reason, first: Date, last: Date) ->
       and every other: Date {
         if @allows(first, other) { other == closing }
       }
-    :too_short(least) => least == @min_days and length(first, last) < least
-    :too_long(most) => @max_days == some(most) and length(first, last) > most
+    :too_short(least) => least == @min_days
+      and length(first, last) < least
+      and @meets_minimums(first, nights: least - 1)
+    :too_long(most) =>
+      @max_days == some(most) and length(first, last) > most and @meets_maximums(nights: most - 1)
     :too_few_nights(least) => @stay_terms is not none
       and least == @min_nights_on(first)
       and night_count(first, last) < least
+      and @meets_minimums(first, nights: least)
     :too_many_nights(most) => @stay_terms is some(terms)
       and terms.max_nights == some(most)
       and night_count(first, last) > most
+      and @meets_maximums(nights: most)
     :closed_to_departures => @is_closed_to_departures(last)
     :not_an_end_weekday => not @is_end_weekday(last) and not @is_closed_to_departures(last)
     else => @explains_day(reason, last)
@@ -306,6 +312,17 @@ pub spec fn Rules.explains_day(self, reason: Reason, day: Date) -> Bool {
     :blocked => @blocked.has(day)
     else => false
   }
+}
+
+// Whether a stay of this many nights is long enough, both in days and in nights.
+pub spec fn Rules.meets_minimums(self, arrival: Date, nights: Int) -> Bool {
+  nights + 1 >= @min_days and nights >= @min_nights_on(arrival)
+}
+
+// Whether it's short enough.
+pub spec fn Rules.meets_maximums(self, nights: Int) -> Bool {
+  (if @max_days is some(most) { nights + 1 <= most })
+    and (if @stay_terms?.max_nights is some(most) { nights <= most })
 }
 
 // Whether no true reason for refusing `day` as a first day is listed before this one.
