@@ -16,7 +16,7 @@ None.
 10. My stay never takes a booked night, even if the booking comes in while I'm choosing.
 11. Rules without stay terms are written as they were before there were any, and give the same answers about every day and range.
 12. With `fill_gaps` on, a whole gap is never kept from me for being too short.
-13. Rules that don't use `fill_gaps` are written as they were before it, and give the same answers about every day and range.
+13. Rules that don't use `fill_gaps` are written as they were before it, and allow the same ranges.
 14. Escape never brings back a range that the present rules don't allow.
 15. I'm never told that the weekday is wrong on a day that's closed whatever its weekday.
 16. When I'm told a minimum or a maximum, no stricter one applies to my stay.

@@ -82,7 +82,7 @@ What a season gives replaces the year-round rule, whether it's stricter or loose
 
 Terms fail with `InvalidRules` if a `min_nights` is below 1, `max_nights` is below the year-round minimum, or a booking or a season ends before it begins. A bad booking or season is named by its two dates, in `:booking_ends_before_it_begins(arrival, departure)`, `:season_min_nights_below_one(first, last)` or `:season_ends_before_it_begins(first, last)`. They're looked for in that order, and if several have the mistake, the first listed is named.
 
-Terms add the reasons `:night_booked(date)`, `:too_few_nights(n)` and `:too_many_nights(n)`. Where the list of weekdays in force is empty, `:closed_to_arrivals` takes the place of `:not_a_start_weekday`, and `:closed_to_departures` that of `:not_an_end_weekday`.
+Terms add the reasons `:night_booked(date)`, `:too_few_nights(n)` and `:too_many_nights(n)`. Where the list of weekdays in force is empty, `:closed_to_arrivals` takes the place of `:not_a_start_weekday`, and `:closed_to_departures` that of `:not_an_end_weekday`. If a stay breaks both the minimum in days and the one in nights, or both maximums, the stricter is named. N nights are N + 1 days, and in a tie the days are named.
 
 With 5,000 bookings and 500 seasons, taking the rules and drawing a year takes a millisecond or two. If you have tens of thousands of seasons, list them in date order where you can, since they're much slower to take in otherwise.
 
@@ -160,6 +160,7 @@ They're about the last rules that the picker accepted. A new booking or blocked 
 - Escape brings back the range that was set aside, and moves neither the focus nor the months. That range is always one that the present rules allow, and it's forgotten in just the cases listed above.
 - The reason from a cell, a click, `choose` or `set_rules` is true. If several apply to that day, it's the first in the order of `Reason.position` in rules.stet.
 - The weekday is never blamed where the list of weekdays in force is empty, and only there is a day called closed to arrivals or to departures.
+- If you're told a minimum or a maximum, no stricter one applies to your stay. In a tie, you're told the days.
 - A `Fault` names the first day exactly when that has no allowed end, and gives the date of the end that it names. If it names the last day, some other last day would do.
 - If `latest` is before `earliest`, no day is available and nothing stays chosen.
 - A cell is marked as today, focused, previewed or chosen exactly when it is, in any month. A blocked day is never available, previewed or chosen. A cell says that its night, or the night before, is booked exactly when a booking takes it.

@@ -15,6 +15,7 @@ pub type Availability {
   seasons: Seasons,
 }
   claim @rules.min_days >= 1
+  claim if @rules.max_days is some(most) { most >= 1 }
   claim if @rules.stay_terms is not none {
     every day: Date { @rules.min_nights_on(day) >= 1 }
   }
@@ -186,9 +187,7 @@ fn Availability.last_day_refusal(self, first: Date, last: Date) -> Reason? {
     if @early_end(first, closing) is none { return :whole_gap_only(closing) }
   }
 
-  if length < @rules.min_days { return :too_short(@rules.min_days) }
-  if @rules.max_days is some(most) and length > most { return :too_long(most) }
-  if @nights_refusal(first, length - 1) is some(reason) { return reason }
+  if @length_refusal(first, length) is some(reason) { return reason }
   if @seasons.is_end_weekday(last) { return none }
   if @seasons.is_closed_to_departures(last) { :closed_to_departures } else { :not_an_end_weekday }
 }
@@ -205,12 +204,23 @@ pub fn Availability.is_booked_before(self, day: Date) -> Bool {
   @rules.stay_terms is not none and day.plus_days(-1) is some(night) and @is_booked(night)
 }
 
-// Returns why a stay from `arrival` can't be of this many nights.
-fn Availability.nights_refusal(self, arrival: Date, nights: Int) -> Reason? {
-  terms = try @rules.stay_terms
-  least = @seasons.min_nights_on(arrival)
-  if nights < least { return :too_few_nights(least) }
-  if terms.max_nights is some(most) and nights > most { return :too_many_nights(most) }
+// Returns why a range from `first` can't be of this many days. Of two minimums or two maximums, it
+// names the stricter, and in a tie, the one in days.
+fn Availability.length_refusal(self, first: Date, days: Size) -> Reason? {
+  min_nights = @seasons.min_nights_on(first)
+  max_nights = @rules.stay_terms?.max_nights
+  if days < @rules.min_days and @rules.min_days - 1 >= min_nights {
+    return :too_short(@rules.min_days)
+  }
+
+  if @rules.max_days is some(max_days) and days > max_days {
+    are_nights_stricter = max_nights is some(most) and most < max_days - 1
+    if not are_nights_stricter { return :too_long(max_days) }
+  }
+
+  nights = days - 1
+  if nights < min_nights { return :too_few_nights(min_nights) }
+  if max_nights is some(most) and nights > most { return :too_many_nights(most) }
   none
 }
 

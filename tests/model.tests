@@ -427,7 +427,7 @@ fn any_range() -> Terms {
   }
 }
 
-// The reasons, in the ticket's order, under terms that have no limits in days and no period.
+// The reasons, in the ticket's order, under terms that have no period.
 fn Terms.departure_reason(
   self,
   letting: Letting,
@@ -450,14 +450,26 @@ fn Terms.departure_reason(
     return :whole_gap_only(window.date(closing))
   }
 
-  (nights, least) = (departure - arrival, letting.min_nights_on(arrival))
-  if nights < least { return :too_few_nights(least) }
-  if letting.lengths is some(lengths) and nights >= letting.min_nights + lengths {
-    return :too_many_nights(letting.min_nights + lengths - 1)
-  }
-
+  if @length_reason(letting, arrival, departure - arrival + 1) is some(reason) { return reason }
   if letting.has_no_departures(departure) { return :closed_to_departures }
   if @is_end_weekday(departure) { none } else { :not_an_end_weekday }
+}
+
+fn Terms.length_reason(self, letting: Letting, arrival: Day, days: Int) -> Reason? {
+  shortest = max(@min_days, letting.min_nights_on(arrival) + 1)
+  if days < shortest {
+    return if shortest == @min_days { :too_short(shortest) } else { :too_few_nights(shortest - 1) }
+  }
+
+  // The stricter maximum is the first that a lengthening stay comes to.
+  for longest in 1..days {
+    if @lengths == some(longest - @min_days + 1) { return :too_long(longest) }
+    if letting.lengths == some(longest - letting.min_nights) {
+      return :too_many_nights(longest - 1)
+    }
+  }
+
+  none
 }
 
 fn Terms.arrival_reason(self, day: Day, window: Window) -> Reason? {
@@ -503,6 +515,14 @@ test "every arrival and departure has the model's reason" (
   no_end_on: ClosedWeekdays,
 ) {
   expect_same_reasons(letting.with_few_rules(blocked, no_end_on), letting, each(Window.all))
+}
+
+test "every departure has the model's reason under limits in both days and nights" (
+  letting: Letting,
+  min_days: Length,
+  lengths: Length?,
+) {
+  expect_same_reasons(Terms { ..any_range(), min_days, lengths, letting }, letting, :month_end)
 }
 
 // Generated bookings seldom leave a gap, so here two of them are put around one.

@@ -12,22 +12,20 @@ test "a stay takes at least one night, and a range can count them" {
   expect picker.range()?.nights() == 1 and picker.range()?.days() == 2
 }
 
-test "a minimum in days applies beside one in nights, and is named first" {
+test "a minimum in days applies beside one in nights, and the stricter is named" {
   picker = arriving(july(5), Rules { ..cottage(StayTerms { min_nights: 5 }), min_days: 4 })
-  expect says(picker, july(7)) == "a range has to be at least 4 days long"
-  expect says(picker, july(each(8, 9))) == "a stay has to be at least 5 nights long"
+  expect says(picker, july(each(7, 8, 9))) == "a stay has to be at least 5 nights long"
   expect says(picker, july(10)) == "available"
 
   longer = arriving(july(5), Rules { ..cottage(StayTerms { min_nights: 2 }), min_days: 4 })
   expect longer.soonest_end() == july(8)
 }
 
-test "a maximum in days is named before one in nights, and that before the weekday" {
+test "the stricter maximum is named, and before the weekday" {
   rules = Rules { ..cottage(StayTerms { max_nights: 2 }), max_days: 4, end_weekdays: [:wednesday] }
   picker = arriving(july(5), rules)
   expect says(picker, july(7)) == "available"
-  expect says(picker, july(8)) == "a stay can be at most 2 nights long"
-  expect says(picker, july(9)) == "a range can be at most 4 days long"
+  expect says(picker, july(each(8, 9))) == "a stay can be at most 2 nights long"
 }
 
 test "limits in days and nights that leave no length are valid, and offer nothing" {
