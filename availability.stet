@@ -187,9 +187,7 @@ fn Availability.last_day_refusal(self, first: Date, last: Date) -> Reason? {
     if @early_end(first, closing) is none { return :whole_gap_only(closing) }
   }
 
-  if @length_refusal(first, length) is some(reason) { return reason }
-  if @seasons.is_end_weekday(last) { return none }
-  if @seasons.is_closed_to_departures(last) { :closed_to_departures } else { :not_an_end_weekday }
+  @length_refusal(first, length) else @seasons.end_refusal(last)
 }
 
 pub fn Availability.is_booked(self, night: Date) -> Bool {
@@ -235,15 +233,8 @@ fn Availability.first_day_refusal(self, day: Date) -> Reason? {
 
   if @day_refusal(day) is some(reason) { return reason }
   if @is_booked(day) { return :night_booked(day) }
-  if not @seasons.is_start_weekday(day) and @offered_gap(day) is none {
-    return if @seasons.is_closed_to_arrivals(day) {
-      :closed_to_arrivals
-    } else {
-      :not_a_start_weekday
-    }
-  }
-
-  none
+  reason = try @seasons.start_refusal(day)
+  if @offered_gap(day) is none { reason } else { none }
 }
 
 // Returns why no range can include this day.

@@ -1,7 +1,7 @@
 // Looks up the terms that are in force on a day. The seasons are laid over the year-round rules
 // just once, so an answer takes a binary search, however many there are and however they overlap.
 import time { Date, DayNumber }
-import ./rules { Rules, Weekday, falls_on, precedes }
+import ./rules { Reason, Rules, Weekday, falls_on, precedes }
 import ./stay
 import ./timeline { Timeline }
 
@@ -80,6 +80,20 @@ pub fn Seasons.is_closed_to_departures(self, day: Date) -> Bool {
   @end_weekdays.on(day.day_number()).is_empty()
 }
 
+// Returns why the start weekdays rule this day out. Most cells ask, so it takes just one search.
+pub fn Seasons.start_refusal(self, day: Date) -> Reason? {
+  weekdays = @start_weekdays.on(day.day_number())
+  if weekdays.is_empty() { return :closed_to_arrivals }
+  if is_on(day, weekdays) { none } else { :not_a_start_weekday }
+}
+
+// The same for the end weekdays.
+pub fn Seasons.end_refusal(self, day: Date) -> Reason? {
+  weekdays = @end_weekdays.on(day.day_number())
+  if weekdays.is_empty() { return :closed_to_departures }
+  if is_on(day, weekdays) { none } else { :not_an_end_weekday }
+}
+
 // Returns the first day from `from` on that has an end weekday, in whichever season that is.
 pub fn Seasons.next_end_day(self, from: Date) -> Date? {
   claim if result is some(next) { @is_end_weekday(next) and not precedes(next, from) }
@@ -141,8 +155,12 @@ fn next_on(from: Date, weekdays: [Weekday]) -> Date? {
 }
 
 fn is_open(day: Date, weekdays: Timeline<List<Weekday>>) -> Bool {
+  is_on(day, weekdays.on(day.day_number()))
+}
+
+fn is_on(day: Date, weekdays: [Weekday]) -> Bool {
   number = day.weekday()
-  weekdays.on(day.day_number()).any(weekday => weekday.number == number)
+  weekdays.any(weekday => weekday.number == number)
 }
 
 spec fn are_open(days: [DayNumber], weekdays: Timeline<List<Weekday>>) -> Bool {
