@@ -166,7 +166,7 @@ pub fn Availability.range_refusal(self, first: Date, last: Date) -> Reason? {
 }
 
 // Returns why a range can't end on `last`, supposing that it can start on `first`.
-fn Availability.last_day_refusal(self, first: Date, last: Date) -> Reason? {
+pub fn Availability.last_day_refusal(self, first: Date, last: Date) -> Reason? {
   proved require @rules.is_open_to_start(first)
 
   claim (result is none) == @rules.allows(first, last)

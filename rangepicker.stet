@@ -208,7 +208,7 @@ pub fn Picker.refusal(self, day: Date) -> Reason? {
   }
 
   if @selection.ending_on(day) is some(range) {
-    @availability.range_refusal(range.first, range.last)
+    @availability.last_day_refusal(range.first, range.last)
   } else {
     @availability.start_refusal(day)
   }
