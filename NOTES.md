@@ -1,7 +1,7 @@
 # Notes
 
 ## Open questions
-None.
+- In rule 15, is a day "closed" only by an empty list of weekdays? That's how it's read here. So if the list just lacks its weekday, I'm told that, even where a season's minimum above the maximum would leave no stay on any weekday.
 
 ## What must always hold
 1. I'm offered a first day exactly when there's a last day that goes with it, even one in another season, and I never hold a first day that has no allowed end.
@@ -38,7 +38,6 @@ None.
 - The limits in days apply beside the limits in nights, and no season loosens them. Limits in days and nights that contradict each other are valid, and allow no stay, except a whole gap under `fill_gaps`.
 - A stay's minimum of nights and its start weekdays go by its arrival date, and its end weekdays by its departure date. Each comes from the last-listed season that covers the date and gives it, or else from the year-round rules.
 - A season with an empty list of weekdays, or a minimum above the maximum, is valid. A stay may still run through it.
-- A day is called closed to arrivals or departures only for an empty list of weekdays. If its list just lacks its weekday, I'm told that, even where a minimum above the maximum or a nearby booking would leave no stay anyway.
 - A cell says whether its night and the night before are booked even if its day is past, blocked or outside the limits.
 - An empty list of weekdays rules a gap out only if it's the list in force for arrivals on its opening day, or for departures on its closing day. One that a later season replaces doesn't, and nor does one in the middle of the gap.
 - I'm told that a gap has to be taken whole even if it would be the only stay from its opening day with `fill_gaps` off, as a free week is under a minimum of seven nights. A typed range that runs backward from an opening day is still refused for that.
