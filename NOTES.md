@@ -1,25 +1,18 @@
 # Notes
 
-## Open questions
-- In rule 15, is a day "closed" only by an empty list of weekdays? That's how it's read here. So if the list just lacks its weekday, I'm told that, even where a season's minimum above the maximum would leave no stay on any weekday.
-
 ## What must always hold
 1. I'm offered a first day exactly when there's a last day that goes with it, even one in another season, and I never hold a first day that has no allowed end.
-2. My finished range never includes a blocked day, and keeps to the other rules too, even if they change while I'm choosing.
-3. No allowed range is kept from me.
-4. A click does what the cell said that it would, and the reason that I'm given for an unavailable day, or for a range that's refused or dropped, is true.
-5. Each month shows every one of its dates exactly once, under the right weekday.
-6. I can always see the day that has the focus.
-7. The days that are marked as today, focused, previewed or chosen are just the ones that are, in every month.
-8. I'm told to change my last day only if some other last day would do.
+2. My finished range keeps to the present rules, even if they change while I'm choosing, or Escape brings it back. So it never includes a blocked day, and my stay never takes a booked night.
+3. No allowed range is kept from me. With `fill_gaps` on, a whole gap is never kept from me for being too short.
+4. A click does what the cell said that it would.
+5. The reason that I'm given for an unavailable day, or for a range that's refused or dropped, is true, and doesn't mislead me:
+   - I'm told to change my last day only if some other last day would do.
+   - I'm never told that the weekday is wrong on a day that an empty list of weekdays closes.
+   - When I'm told a minimum or a maximum, no stricter one applies to my stay.
+6. Each month shows every one of its dates exactly once, under the right weekday.
+7. I can always see the day that has the focus.
+8. The days that are marked as today, focused, previewed or chosen are just the ones that are, in every month.
 9. The passing of time never makes my rules invalid.
-10. My stay never takes a booked night, even if the booking comes in while I'm choosing.
-11. Rules without stay terms are written as they were before there were any, and give the same answers about every day and range.
-12. With `fill_gaps` on, a whole gap is never kept from me for being too short.
-13. Rules that don't use `fill_gaps` are written as they were before it, and allow the same ranges.
-14. Escape never brings back a range that the present rules don't allow.
-15. I'm never told that the weekday is wrong on a day that's closed whatever its weekday.
-16. When I'm told a minimum or a maximum, no stricter one applies to my stay.
 
 ## Other rules
 - A picker opens on today, or on `earliest` or `latest` if today is outside them. If `latest` is before `earliest`, it opens on today. When several months are shown, the others come before that month for a `:past` period, and after it otherwise.
