@@ -1,4 +1,4 @@
-import ./helpers { date, july, rental }
+import ./test/helpers { date, july, rental }
 import ./rules { Period }
 
 test "rules that contradict themselves are refused" {

@@ -1,4 +1,4 @@
-import ./helpers { july }
+import ./test/helpers { july }
 
 type Day = Int where 1 <= it <= 12
 

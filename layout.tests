@@ -1,4 +1,4 @@
-import ./helpers { date }
+import ./test/helpers { date }
 
 // Writes each week as a line of day numbers, with 0 for a blank.
 fn day_numbers(month: Str, week_start: Weekday) -> List<Text> {

@@ -1,4 +1,4 @@
-import ./helpers { date, july, rental }
+import ./test/helpers { date, july, rental }
 
 fn july_range(first: Int, last: Int) -> DateRange {
   DateRange { first: july(first), last: july(last) }

@@ -1,4 +1,4 @@
-import ./helpers { july }
+import ./test/helpers { july }
 
 // The proofs stop at a reason's case, so only these tables say that its words are true. A new case
 // needs a row.

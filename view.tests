@@ -1,4 +1,4 @@
-import ./helpers { date, july }
+import ./test/helpers { date, july }
 
 fn View.names(self) -> Text { @months().map(month => "{month}").join(" ") }
 

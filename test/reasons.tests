@@ -1,6 +1,6 @@
 // A reason shouldn't send a guest to try something that will be refused as well.
 import rangepicker { Picker, Rules, Season, StayTerms }
-import ../helpers { date, july }
+import ./helpers { date, july }
 import ./cottage { arriving, choosing, cottage, says, stay }
 
 // Nobody comes or goes from July 12 to 18.

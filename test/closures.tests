@@ -1,6 +1,6 @@
 // Closes a cottage for a winter or a week, in the way that README.md shows.
 import rangepicker { Booking, DateRange, Picker, Rules, StayTerms }
-import ../helpers { date, july }
+import ./helpers { date, july }
 import ./cottage { booking, choosing, cottage, says, stay }
 
 // This is README.md's way to close, so the two have to change together.

@@ -1,6 +1,6 @@
 // Takes a gap between two bookings whole, through the package's interface.
 import rangepicker { Booking, Picker, Rules, Season, StayTerms }
-import ../helpers { date, july }
+import ./helpers { date, july }
 import ./cottage { arriving, booking, choosing, cottage, says, stay }
 
 fn filling(bookings: List<Booking>) -> StayTerms {

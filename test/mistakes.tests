@@ -1,6 +1,6 @@
 // Gives the picker bookings and seasons that are wrong, and reads what it says of them.
 import rangepicker { Booking, Picker, Season, StayTerms }
-import ../helpers { date, july }
+import ./helpers { date, july }
 import ./cottage { booking, cottage, stay }
 
 fn taking(edit picker: Picker, terms: StayTerms) -> Text {

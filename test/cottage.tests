@@ -1,7 +1,7 @@
 // Helpers for the tests that let a cottage by the night.
 import rangepicker { Booking, DateRange, Picker, Rules, StayTerms }
 import time { Date }
-import ../helpers { july, rental }
+import ./helpers { july, rental }
 
 pub fn cottage(terms: StayTerms) -> Rules { Rules { ..rental(), stay_terms: terms } }
 

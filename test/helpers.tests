@@ -1,5 +1,5 @@
 import time { Date }
-import ./rules { Rules }
+import ../rules { Rules }
 
 pub fn date(text: Str) -> Date { Date.parse(text) else panic("that's a date") }
 

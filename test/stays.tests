@@ -1,7 +1,7 @@
 // Lets a cottage by the night, through the package's interface.
 import rangepicker { Booking, DateRange, Picker, Rules, Season, StayTerms, Weekday }
 import time { Date }
-import ../helpers { date, july, rental }
+import ./helpers { date, july, rental }
 import ./cottage { arriving, booking, choosing, cottage, says, stay }
 
 test "a stay takes at least one night, and a range can count them" {

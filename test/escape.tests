@@ -1,6 +1,6 @@
 // Brings back a finished range by Escape, after another has been started.
 import rangepicker { Booking, Fault, Picker, Rules, Selection, StayTerms }
-import ../helpers { date, july, rental }
+import ./helpers { date, july, rental }
 import ./cottage { booking, cottage, stay }
 
 fn by_the_week() -> Rules { cottage(StayTerms { min_nights: 7 }) }
