@@ -1,7 +1,6 @@
-import ./test/helpers { date, july, rental }
-
-fn july_range(first: Int, last: Int) -> DateRange {
-  DateRange { first: july(first), last: july(last) }
+import ./test/helpers {
+  after_new_rules, changing_rules, choose_fault, choosing, date, july, july_range, rental,
+  shown_cells,
 }
 
 fn first_fault(day: Int, reason: Reason) -> Fault { Fault { end: :first, date: july(day), reason } }
@@ -94,7 +93,7 @@ test "an earlier day needs a start weekday, and Enter begins again there" {
 test "a backward range can't be chosen, even from a first day that's waiting" {
   var picker = Picker(three_days_or_more())
   _ = picker.click(july(15))
-  expect picker.choose_fault(july_range(15, 12)) == last_fault(12, :before_start)
+  expect choose_fault(edit picker, july_range(15, 12)) == last_fault(12, :before_start)
   expect picker.selection == :started(july(15))
 }
 
@@ -128,18 +127,14 @@ test "a click moves the focus, even to a day that's refused" {
   expect picker.focus() == date("2027-06-30") and picker.month_names() == "2027-06"
 }
 
-fn Picker.shown_cells(self) -> List<Cell> {
-  @grids().flat_map(shown => shown.weeks.flat_map(week => week.filter_map(place => place)))
-}
-
 // Lists the day numbers of the shown cells that pass a test.
 fn Picker.days_where(self, matches: fn(Cell) -> Bool) -> List<Int> {
-  @shown_cells().filter(matches).map(cell => Int(cell.date.day))
+  shown_cells(self).filter(matches).map(cell => Int(cell.date.day))
 }
 
 // The same with whole dates, for when several months are shown.
 fn Picker.dates_where(self, matches: fn(Cell) -> Bool) -> Text {
-  @shown_cells().filter(matches).map(cell => "{cell.date}").join(" ")
+  shown_cells(self).filter(matches).map(cell => "{cell.date}").join(" ")
 }
 
 test "the cells show which starts, and then which ends, can complete a range" {
@@ -312,39 +307,31 @@ test "the soonest end can be found when it's months away" {
 test "a saved range is held to the same rules as a clicked one" {
   var picker = Picker(Rules { ..rental(), blocked: [july(10)] })
   picker.choose(july_range(5, 8))
-  expect picker.choose_fault(july_range(8, 12)) == last_fault(12, :crosses_blocked(july(10)))
-  expect picker.choose_fault(july_range(8, 5)) == last_fault(5, :before_start)
+  expect choose_fault(edit picker, july_range(8, 12)) == last_fault(12, :crosses_blocked(july(10)))
+  expect choose_fault(edit picker, july_range(8, 5)) == last_fault(5, :before_start)
   expect picker.range() == july_range(5, 8) and picker.focus() == july(5)
 }
 
-fn Picker.choose_fault(edit self, range: DateRange) -> Fault? {
-  @choose(range) catch fault { return fault }
-  none
-}
+test "a typed range is told which end is at fault, and why" {
+  (first, last, words) = each(
+    (10, 14, "first day, 2027-07-10: this day is blocked"),
+    (5, 10, "last day, 2027-07-10: this day is blocked"),
+    (5, 12, "last day, 2027-07-12: the range would include 2027-07-10, which is blocked"),
+    (9, 12, "first day, 2027-07-09: no allowed range starts on this day"),
+    (15, 12, "last day, 2027-07-12: this day is before the first day"),
+    (9, 5, "first day, 2027-07-09: no allowed range starts on this day"),
+    (10, 10, "first day, 2027-07-10: this day is blocked"),
+    (5, 5, "last day, 2027-07-05: a range has to be at least 3 days long"),
+  )
 
-fn in_words(fault: Fault?) -> Text { fault.map(found => "{found}") else "no fault" }
-
-fn choosing(first: Int, last: Int) -> Text {
-  var picker = Picker(three_days_or_more())
-  in_words(picker.choose_fault(july_range(first, last)))
-}
-
-test choosing {
-  10, 14 => "first day, 2027-07-10: this day is blocked"
-  5, 10  => "last day, 2027-07-10: this day is blocked"
-  5, 12  => "last day, 2027-07-12: the range would include 2027-07-10, which is blocked"
-  9, 12  => "first day, 2027-07-09: no allowed range starts on this day"
-  15, 12 => "last day, 2027-07-12: this day is before the first day"
-  9, 5   => "first day, 2027-07-09: no allowed range starts on this day"
-  10, 10 => "first day, 2027-07-10: this day is blocked"
-  5, 5   => "last day, 2027-07-05: a range has to be at least 3 days long"
+  expect choosing(july_range(first, last), three_days_or_more()) == words
 }
 
 test "a fault doesn't depend on a first day that's waiting" {
   var picker = Picker(three_days_or_more())
   _ = picker.click(july(5))
-  expect picker.choose_fault(july_range(9, 12)) == first_fault(9, :no_possible_end)
-  expect picker.choose_fault(july_range(15, 16)) == last_fault(16, :too_short(3))
+  expect choose_fault(edit picker, july_range(9, 12)) == first_fault(9, :no_possible_end)
+  expect choose_fault(edit picker, july_range(15, 16)) == last_fault(16, :too_short(3))
   expect picker.selection == :started(july(5))
 }
 
@@ -355,11 +342,8 @@ test "a dropped range is told which end a booking has ruled out" {
     (7, "first day, 2027-07-05: no allowed range starts on this day"),
   )
 
-  var picker = Picker(three_days_or_more())
-  picker.choose(july_range(5, 8))
   changed = Rules { ..three_days_or_more(), blocked: [july(10), july(booked)] }
-  expect in_words(picker.set_rules(changed)) == words
-  expect picker.selection == :nothing
+  expect after_new_rules(july_range(5, 8), three_days_or_more(), changed) == words
 }
 
 test "a saved range and a dropped one are told which rule they break" {
@@ -381,7 +365,7 @@ test "a saved range and a dropped one are told which rule they break" {
   var picker = Picker(rental())
   picker.choose(july_range(5, 8))
   expect picker.set_rules(changed) == fault
-  expect picker.choose_fault(july_range(5, 8)) == fault
+  expect choose_fault(edit picker, july_range(5, 8)) == fault
 }
 
 test "a finished range is dropped if someone else books a day in it" {
@@ -440,7 +424,8 @@ test "the rules for a season's last day replace the old ones, and drop the selec
     _ = picker.click(last_day)
   }
 
-  expect in_words(picker.set_rules(season_over())) == "first day, 2027-09-30: this day is too early"
+  expect changing_rules(edit picker, season_over())
+    == "first day, 2027-09-30: this day is too early"
   expect picker.rules() == season_over() and picker.selection == :nothing
 }
 

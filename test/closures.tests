@@ -1,7 +1,6 @@
 // Closes a cottage for a winter or a week, in the way that README.md shows.
 import rangepicker { Booking, DateRange, Picker, Rules, StayTerms }
-import ./helpers { date, july }
-import ./cottage { booking, choosing, cottage, says, stay }
+import ./helpers { Nights, Span, booking, choosing, cottage, date, july_range, says }
 
 // This is README.md's way to close, so the two have to change together.
 fn open_except(open: DateRange, closures: [DateRange], terms: StayTerms) -> Rules {
@@ -44,25 +43,18 @@ test "the winter isn't let as a gap between bookings" {
 
 test "a stay may come before or after a closed week, but not run through it" {
   terms = each(StayTerms { min_nights: 7 }, booked_around_winter())
-  rules = two_summers(terms, closed_too: [stay(12, 18)])
-  expect choosing(each(stay(4, 11), stay(19, 26)), rules) == "chosen"
-  expect choosing(stay(3, 20), rules)
+  rules = two_summers(terms, closed_too: [july_range(12, 18)])
+  expect choosing(each(july_range(4, 11), july_range(19, 26)), rules) == "chosen"
+  expect choosing(july_range(3, 20), rules)
     == "last day, 2027-07-20: the range would include 2027-07-12, which is blocked"
-  expect choosing(stay(10, 20), rules)
+  expect choosing(july_range(10, 20), rules)
     == "first day, 2027-07-10: no allowed range starts on this day"
 }
 
-type Day = Int where 1 <= it <= 31
 type EarlyDay = Int where 1 <= it <= 5
 type LateDay = Int where 27 <= it <= 31
-type Nights = Int where 1 <= it <= 8
-
-// Some days of July in a row.
-data Span { first: Day, more_days: Int where 0 <= it <= 6 }
-
-fn Span.last(self) -> Day { min(@first + @more_days, 31) }
-
-type Spans = List<Span> where it.size <= 3
+type ShortSpan = Span where it.more_days <= 6
+type Spans = List<ShortSpan> where it.size <= 3
 
 test "closing takes away each stay that has a closed day in it, and no other" (
   opens: EarlyDay,
@@ -80,14 +72,14 @@ test "closing takes away each stay that has a closed day in it, and no other" (
     fill_gaps,
   }
 
-  closed_days = closures.map(span => stay(span.first, span.last()))
-  rules = open_except(stay(opens, closes), closed_days, terms)
+  closed_days = closures.map(span => july_range(span.first, span.last()))
+  rules = open_except(july_range(opens, closes), closed_days, terms)
   for arrival in 1..=31 {
     for departure in arrival..=31 {
       is_open = opens <= arrival
         and departure <= closes
         and closures.all(span => departure < span.first or span.last() < arrival)
-      range = stay(arrival, departure)
+      range = july_range(arrival, departure)
       expect (choosing(range, rules) == "chosen")
         == (is_open and choosing(range, cottage(terms)) == "chosen")
     }

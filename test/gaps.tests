@@ -1,7 +1,8 @@
 // Takes a gap between two bookings whole, through the package's interface.
 import rangepicker { Booking, Picker, Rules, Season, StayTerms }
-import ./helpers { date, july }
-import ./cottage { arriving, booking, choosing, cottage, says, stay }
+import ./helpers {
+  after_new_rules, arriving, booking, choosing, cottage, date, july, july_range, says,
+}
 
 fn filling(bookings: List<Booking>) -> StayTerms {
   StayTerms { min_nights: 7, bookings, fill_gaps: true }
@@ -80,17 +81,17 @@ test "a gap of just the minimum has to be taken whole too" {
 test "a gap lies between booked nights, however the bookings are listed" {
   bookings: List<Booking> = [booking(13, 20), booking(5, 8), booking(11, 11), booking(3, 10)]
   rules = cottage(filling(bookings))
-  expect choosing(stay(10, 13), rules) == "chosen"
-  expect choosing(stay(10, 11), rules)
+  expect choosing(july_range(10, 13), rules) == "chosen"
+  expect choosing(july_range(10, 11), rules)
     == "last day, 2027-07-11: this gap has to be taken whole, until 2027-07-13"
   expect says(Picker(rules), july(1)) == "no allowed range starts on this day"
 
   june = Booking { arrival: date("2027-06-26"), departure: july(1) }
-  expect choosing(stay(1, 3), cottage(filling(bookings + [june]))) == "chosen"
+  expect choosing(july_range(1, 3), cottage(filling(bookings + [june]))) == "chosen"
 }
 
 test "a backward range from a gap's opening day is refused as backward" {
-  expect choosing(stay(6, 2), on_saturdays(filling([booking(3, 6), booking(8, 10)])))
+  expect choosing(july_range(6, 2), on_saturdays(filling([booking(3, 6), booking(8, 10)])))
     == "last day, 2027-07-02: this day is before the first day"
 }
 
@@ -100,7 +101,8 @@ test "the period and the earliest and latest dates apply to a gap" {
     each(Rules { ..rules, latest: july(12) }, Rules { ..rules, today: july(12), period: :past })
   expect says(Picker(cut_short), july(10)) == "no allowed range starts on this day"
   expect says(Picker(Rules { ..rules, earliest: july(11) }), july(10)) == "this day is too early"
-  expect choosing(stay(10, 13), Rules { ..rules, earliest: july(10), latest: july(13) }) == "chosen"
+  expect choosing(july_range(10, 13), Rules { ..rules, earliest: july(10), latest: july(13) })
+    == "chosen"
 
   begun = Picker(Rules { ..rules, today: july(11) })
   expect says(begun, july(10)) == "this day is in the past"
@@ -108,15 +110,15 @@ test "the period and the earliest and latest dates apply to a gap" {
 }
 
 test "a maximum in days applies to a gap, and counts both ends" {
-  expect choosing(stay(10, 13), Rules { ..cottage(three_nights()), max_days: 4 }) == "chosen"
-  expect choosing(stay(10, 13), Rules { ..cottage(three_nights()), max_days: 3 })
+  expect choosing(july_range(10, 13), Rules { ..cottage(three_nights()), max_days: 4 }) == "chosen"
+  expect choosing(july_range(10, 13), Rules { ..cottage(three_nights()), max_days: 3 })
     == "first day, 2027-07-10: no allowed range starts on this day"
 }
 
 test "a gap with a blocked day can't be taken" {
   rules = cottage(three_nights())
   expect says(Picker(Rules { ..rules, blocked: [july(10)] }), july(10)) == "this day is blocked"
-  expect choosing(stay(10, 13), Rules { ..rules, blocked: [july(each(11, 12, 13))] })
+  expect choosing(july_range(10, 13), Rules { ..rules, blocked: [july(each(11, 12, 13))] })
     == "first day, 2027-07-10: no allowed range starts on this day"
 }
 
@@ -130,11 +132,11 @@ test "a season with no weekdays rules out a gap that opens or closes in it" {
 
 test "a closed season doesn't rule out a gap that runs through it, or once it's overridden" {
   closed = Season { first: july(11), last: july(12), start_weekdays: [], end_weekdays: [] }
-  expect choosing(stay(10, 13), with_seasons([closed])) == "chosen"
+  expect choosing(july_range(10, 13), with_seasons([closed])) == "chosen"
 
   all_july = Season { ..closed, first: july(1), last: july(31) }
   mondays = Season { ..all_july, start_weekdays: [:monday], end_weekdays: [:monday] }
-  expect choosing(stay(10, 13), with_seasons([all_july, mondays])) == "chosen"
+  expect choosing(july_range(10, 13), with_seasons([all_july, mondays])) == "chosen"
 }
 
 test "keys preview and choose a whole gap, and no less" {
@@ -143,25 +145,23 @@ test "keys preview and choose a whole gap, and no less" {
   expect picker.preview() is none
   expect picker.press(:enter) == :refused(:whole_gap_only(july(13)))
   _ = picker.press(:right)
-  expect picker.preview() == stay(10, 13) and picker.cell(july(11)).is_previewed
-  expect picker.press(:enter) == :finished(stay(10, 13))
-}
-
-// Says what becomes of July 10 to 13 under new terms.
-fn after_terms(terms: StayTerms) -> Text {
-  var picker = Picker(cottage(three_nights()))
-  picker.choose(stay(10, 13))
-  fault = picker.set_rules(cottage(terms))
-  expect picker.selection == if fault is none { :finished(stay(10, 13)) } else { :nothing }
-  fault.map(found => "{found}") else "kept"
+  expect picker.preview() == july_range(10, 13) and picker.cell(july(11)).is_previewed
+  expect picker.press(:enter) == :finished(july_range(10, 13))
 }
 
 test "new rules keep a short stay only while it fills a gap" {
-  expect after_terms(filling([booking(3, 10), booking(13, 20), booking(24, 31)])) == "kept"
-  expect after_terms(filling([booking(3, 10), booking(14, 20)]))
-    == "last day, 2027-07-13: this gap has to be taken whole, until 2027-07-14"
-  expect after_terms(filling([booking(3, 10)]))
-    == "last day, 2027-07-13: a stay has to be at least 7 nights long"
-  expect after_terms(StayTerms { ..three_nights(), fill_gaps: false })
-    == "first day, 2027-07-10: no allowed range starts on this day"
+  (terms, words) = each(
+    (filling([booking(3, 10), booking(13, 20), booking(24, 31)]), "kept"),
+    (
+      filling([booking(3, 10), booking(14, 20)]),
+      "last day, 2027-07-13: this gap has to be taken whole, until 2027-07-14",
+    ),
+    (filling([booking(3, 10)]), "last day, 2027-07-13: a stay has to be at least 7 nights long"),
+    (
+      StayTerms { ..three_nights(), fill_gaps: false },
+      "first day, 2027-07-10: no allowed range starts on this day",
+    ),
+  )
+
+  expect after_new_rules(july_range(10, 13), cottage(three_nights()), cottage(terms)) == words
 }

@@ -1,7 +1,6 @@
 // Gives the picker bookings and seasons that are wrong, and reads what it says of them.
 import rangepicker { Booking, Picker, Season, StayTerms }
-import ./helpers { date, july }
-import ./cottage { booking, cottage, stay }
+import ./helpers { Day, booking, cottage, date, july, july_range }
 
 fn taking(edit picker: Picker, terms: StayTerms) -> Text {
   _ = picker.set_rules(cottage(terms)) catch mistake { return "{mistake}" }
@@ -10,7 +9,7 @@ fn taking(edit picker: Picker, terms: StayTerms) -> Text {
 
 test "the first backward booking is named, and the old rules stay until it's gone" {
   var picker = Picker(cottage(StayTerms {}))
-  picker.choose(stay(10, 17))
+  picker.choose(july_range(10, 17))
   bookings: List<Booking> = [
     booking(10, 17),
     Booking { arrival: date("2026-03-09"), departure: date("2026-03-02") },
@@ -19,7 +18,7 @@ test "the first backward booking is named, and the old rules stay until it's gon
 
   expect taking(edit picker, StayTerms { bookings })
     == "the booking from 2026-03-09 to 2026-03-02 ends before it begins"
-  expect picker.range() == stay(10, 17) and picker.rules() == cottage(StayTerms {})
+  expect picker.range() == july_range(10, 17) and picker.rules() == cottage(StayTerms {})
 
   expect taking(edit picker, StayTerms { bookings: [booking(10, 17)] }) == "accepted"
   expect picker.selection == :nothing
@@ -36,7 +35,6 @@ test "a bad season is named, and a minimum below 1 comes before backward dates" 
     == "the season from 2027-09-01 to 2027-09-30 has a minimum of less than 1 night"
 }
 
-type Day = Int where 1 <= it <= 31
 type Minimum = Int where -1 <= it <= 7
 
 test "of the bookings and seasons with the leading mistake, the first listed is named" (

@@ -1,12 +1,11 @@
 // Compares the picker with a slow model that tries every range. The model knows a day only as its
 // number in a window of 31 days, and does no date arithmetic of the package's or of std's.
 import rangepicker {
-  Reason, Booking, DateRange, Fault, Period, Picker, RangeEnd, Rules, Season, Selection, StayTerms,
-  Weekday,
+  Booking, DateRange, Fault, Period, Picker, RangeEnd, Reason, Rules, Season, StayTerms, Weekday,
 }
 import time { Date }
+import ./helpers { Day, Nights, Span, choose_fault, shown_cells }
 
-type Day = Int where 1 <= it <= 31
 type Length = Int where 1 <= it <= 12
 type BlockedDays = List<Day> where it.size <= 5
 type ClosedWeekdays = List<Weekday> where it.size <= 6
@@ -29,13 +28,6 @@ fn Window.date(self, day: Day) -> Date {
 
   date else panic("the window has that day")
 }
-
-type Nights = Int where 1 <= it <= 8
-
-// Some days in a row, which stop at the end of the window.
-data Span { first: Day, more_days: Int where 0 <= it <= 12 }
-
-fn Span.last(self) -> Day { min(@first + @more_days, 31) }
 
 type Bookings = List<Span> where it.size <= 4
 
@@ -277,11 +269,6 @@ fn Model.change_terms(edit self, terms: Terms) -> (RangeEnd, Day)? {
   fault
 }
 
-fn choose_fault(edit picker: Picker, range: DateRange) -> Fault? {
-  picker.choose(range) catch fault { return fault }
-  none
-}
-
 fn expect_same_fault(found: Fault?, expected: (RangeEnd, Day)?, rules: Rules, window: Window) {
   expect found.map(fault => (fault.end, fault.date))
     == expected.map(((end, day)) => (end, window.date(day)))
@@ -292,8 +279,7 @@ fn expect_same_fault(found: Fault?, expected: (RangeEnd, Day)?, rules: Rules, wi
 }
 
 fn expect_same_cells(picker: Picker, model: Model, window: Window) {
-  cells =
-    picker.grids().flat_map(grid => grid.weeks.flat_map(week => week.filter_map(place => place)))
+  cells = shown_cells(picker)
   expect picker.grids()[0].weeks.sum(week => week.count(place => place is not none))
     == window.ends_on
 

@@ -1,7 +1,6 @@
 // A reason shouldn't send a guest to try something that will be refused as well.
 import rangepicker { Picker, Rules, Season, StayTerms }
-import ./helpers { date, july }
-import ./cottage { arriving, choosing, cottage, says, stay }
+import ./helpers { arriving, choosing, cottage, date, july, july_range, says }
 
 // Nobody comes or goes from July 12 to 18.
 fn quiet_week(min_nights: Int) -> Rules {
@@ -16,7 +15,7 @@ test "a day with no start weekdays is closed to arrivals, whatever its weekday" 
   picker = Picker(quiet_week(2))
   expect says(picker, july(each(12, 13))) == "this day is closed to arrivals"
   expect says(picker, july(20)) == "a range can't start on this weekday"
-  expect choosing(stay(13, 20), quiet_week(2))
+  expect choosing(july_range(13, 20), quiet_week(2))
     == "first day, 2027-07-13: this day is closed to arrivals"
 }
 
@@ -49,7 +48,7 @@ test "the minimum in days is compared with the one in nights that's in force on 
   terms = StayTerms { min_nights: 5 }
   rules = Rules { ..cottage(terms), min_days: 4 }
   expect says(arriving(july(5), rules), july(7)) == "a stay has to be at least 5 nights long"
-  expect choosing(stay(5, 7), rules)
+  expect choosing(july_range(5, 7), rules)
     == "last day, 2027-07-07: a stay has to be at least 5 nights long"
 
   all_july = Season { first: july(1), last: july(31), min_nights: 2 }

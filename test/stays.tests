@@ -1,8 +1,10 @@
 // Lets a cottage by the night, through the package's interface.
 import rangepicker { Booking, DateRange, Picker, Rules, Season, StayTerms, Weekday }
 import time { Date }
-import ./helpers { date, july, rental }
-import ./cottage { arriving, booking, choosing, cottage, says, stay }
+import ./helpers {
+  after_new_rules, arriving, august, booking, choosing, cottage, date, july, july_range, rental,
+  says,
+}
 
 test "a stay takes at least one night, and a range can count them" {
   var picker = arriving(july(9), cottage(StayTerms {}))
@@ -49,13 +51,14 @@ test "limits in nights that contradict themselves are refused" {
   expect Picker(cottage(StayTerms { min_nights: 3, max_nights: 3 })).refusal(july(5)) is none
 }
 
-fn by_the_week() -> Rules {
+// Stays run from Saturday to Saturday, and July 10 to 17 is free between two bookings.
+fn two_weeks_booked() -> Rules {
   terms = StayTerms { min_nights: 7, bookings: [booking(3, 10), booking(17, 24)] }
   Rules { ..cottage(terms), start_weekdays: [:saturday], end_weekdays: [:saturday] }
 }
 
 test "the week between two bookings can be had" {
-  var picker = Picker(by_the_week())
+  var picker = Picker(two_weeks_booked())
   expect says(picker, july(3)) == "the night of 2027-07-03 is booked"
   expect says(picker, july(each(10, 24))) == "available"
 
@@ -68,14 +71,14 @@ test "the week between two bookings can be had" {
 }
 
 test "keys preview and choose a stay up to a booking, and no further" {
-  var picker = arriving(july(10), by_the_week())
+  var picker = arriving(july(10), two_weeks_booked())
   _ = picker.press(:down)
-  expect picker.preview() == stay(10, 17)
+  expect picker.preview() == july_range(10, 17)
   _ = picker.press(:down)
   expect picker.preview() is none
   expect picker.press(:enter) == :refused(:night_booked(july(17)))
   _ = picker.press(:up)
-  expect picker.press(:enter) == :finished(stay(10, 17))
+  expect picker.press(:enter) == :finished(july_range(10, 17))
 }
 
 test "a booking of one night can be left on, but not arrived on or crossed" {
@@ -97,28 +100,24 @@ test "a blocked day is closed even for a departure" {
 }
 
 test "a booked night is named after a blocked day, and before a weekday" {
-  rules = Rules { ..by_the_week(), blocked: [july(20)] }
+  rules = Rules { ..two_weeks_booked(), blocked: [july(20)] }
   expect Picker(rules).refusal(july(5)) == :night_booked(july(5))
   expect arriving(july(10), rules).refusal(july(20)) == :blocked
   expect arriving(july(10), rules).refusal(july(19)) == :night_booked(july(17))
 }
 
-// Says what becomes of July 5 to 8 when these bookings come in.
-fn after_bookings(bookings: [(Int, Int)]) -> Text {
-  var picker = Picker(cottage(StayTerms { min_nights: 2 }))
-  picker.choose(stay(5, 8))
-  terms = StayTerms { min_nights: 2, bookings: bookings.map(((from, to)) => booking(from, to)) }
-  fault = picker.set_rules(cottage(terms))
-  expect picker.selection == if fault is none { :finished(stay(5, 8)) } else { :nothing }
-  fault.map(found => "{found}") else "kept"
-}
+test "a stay is dropped if a booking that comes in takes one of its nights" {
+  (bookings, words) = each<(List<Booking>, Str)>(
+    ([booking(2, 5), booking(8, 12)], "kept"),
+    ([booking(6, 6)], "kept"),
+    ([booking(7, 9)], "last day, 2027-07-08: the night of 2027-07-07 is booked"),
+    ([booking(6, 9)], "first day, 2027-07-05: no allowed range starts on this day"),
+    ([booking(4, 6)], "first day, 2027-07-05: the night of 2027-07-05 is booked"),
+  )
 
-test after_bookings {
-  [(2, 5), (8, 12)] => "kept"
-  [(6, 6)]          => "kept"
-  [(7, 9)]          => "last day, 2027-07-08: the night of 2027-07-07 is booked"
-  [(6, 9)]          => "first day, 2027-07-05: no allowed range starts on this day"
-  [(4, 6)]          => "first day, 2027-07-05: the night of 2027-07-05 is booked"
+  terms = StayTerms { min_nights: 2 }
+  booked = StayTerms { ..terms, bookings }
+  expect after_new_rules(july_range(5, 8), cottage(terms), cottage(booked)) == words
 }
 
 test "a booking that comes in while an arrival waits can't be stayed through" {
@@ -136,13 +135,13 @@ test "a booking that comes in while an arrival waits can't be stayed through" {
 test "bookings may overlap, come in any order and take no night" {
   rules = cottage(StayTerms { bookings: [booking(12, 14), booking(5, 20), booking(25, 25)] })
   expect says(Picker(rules), july(15)) == "the night of 2027-07-15 is booked"
-  expect choosing(stay(20, 27), rules) == "chosen"
-  expect choosing(stay(2, 22), each(rules, Rules { ..rules, blocked: [july(4)] }))
+  expect choosing(july_range(20, 27), rules) == "chosen"
+  expect choosing(july_range(2, 22), each(rules, Rules { ..rules, blocked: [july(4)] }))
     == "last day, 2027-07-22: the night of 2027-07-05 is booked"
 }
 
 test "a backward range takes no night" {
-  expect choosing(stay(12, 2), cottage(StayTerms { bookings: [booking(2, 10)] }))
+  expect choosing(july_range(12, 2), cottage(StayTerms { bookings: [booking(2, 10)] }))
     == "last day, 2027-07-02: this day is before the first day"
 }
 
@@ -161,14 +160,14 @@ fn halves(day: Date, rules: Rules) -> (Bool, Bool) {
 }
 
 test "a cell says which of its two nights are booked" {
-  expect halves(july(each(3, 17)), by_the_week()) == (false, true)
-  expect halves(july(5), by_the_week()) == (true, true)
-  expect halves(july(10), by_the_week()) == (true, false)
-  expect halves(july(12), by_the_week()) == (false, false)
+  expect halves(july(each(3, 17)), two_weeks_booked()) == (false, true)
+  expect halves(july(5), two_weeks_booked()) == (true, true)
+  expect halves(july(10), two_weeks_booked()) == (true, false)
+  expect halves(july(12), two_weeks_booked()) == (false, false)
 }
 
 test "a cell's nights don't depend on why its day is unavailable" {
-  expect halves(july(5), Rules { ..by_the_week(), today: july(12) }) == (true, true)
+  expect halves(july(5), Rules { ..two_weeks_booked(), today: july(12) }) == (true, true)
   expect halves(july(each(10, 11)), Rules { ..rental(), blocked: [july(10)] }) == (false, false)
 }
 
@@ -178,8 +177,6 @@ test "a booking may fill the calendar" {
   expect halves(first, rules) == (false, true)
   expect halves(last, rules) == (true, false)
 }
-
-fn august(day: Int) -> Date { Date.of(2027, 8, day) else panic("August has that day") }
 
 fn september(day: Int) -> Date { Date.of(2027, 9, day) else panic("September has that day") }
 
@@ -293,9 +290,7 @@ test "the soonest end is found beyond a closed season, unless that runs to the c
 }
 
 test "a new season drops a stay, and names the end at fault" {
-  var picker = Picker(two_to_fourteen([]))
-  picker.choose(stay(8, 12))
-  expect picker.set_rules(two_to_fourteen([summer()])).map(fault => "{fault}")
+  expect after_new_rules(july_range(8, 12), two_to_fourteen([]), two_to_fourteen([summer()]))
     == "last day, 2027-07-12: a range can't end on this weekday"
 }
 
