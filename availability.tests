@@ -1,17 +1,6 @@
 import ./test/helpers { date, july, rental }
 import ./rules { Period }
 
-test "rules that contradict themselves are refused" {
-  expect Availability(Rules {
-    ..rental(),
-    min_days: each(0, Int.min_value()),
-  }) fails :min_days_below_one
-
-  expect Availability(Rules { ..rental(), min_days: 3, max_days: 2 }) fails :max_days_below_min
-  expect Availability(Rules { ..rental(), start_weekdays: [] }) fails :no_start_weekdays
-  expect Availability(Rules { ..rental(), end_weekdays: [] }) fails :no_end_weekdays
-}
-
 test "limits may meet, and leave just one range" {
   days = Availability(Rules { ..rental(), earliest: july(9), latest: july(9), max_days: 1 })
   expect days.soonest_end(july(9)) == july(9)
@@ -22,11 +11,6 @@ test "limits may cross, and leave no range" {
   expect days.start_refusal(date("2027-06-30")) == :in_the_past
   expect days.start_refusal(july(each(1..=8))) == :too_early
   expect days.start_refusal(july(each(9, 10))) == :too_late
-}
-
-test "crossed limits don't hide a mistake" {
-  crossed = Rules { ..rental(), earliest: july(9), latest: july(8) }
-  expect Availability(Rules { ..crossed, end_weekdays: [] }) fails :no_end_weekdays
 }
 
 test "today is in both the future and the past" {

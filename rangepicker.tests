@@ -390,13 +390,6 @@ test "a first day is dropped if it loses its last possible end, or midnight pass
   expect picker.selection == :nothing
 }
 
-test "invalid rules change nothing" {
-  var picker = Picker(rental())
-  picker.choose(july_range(5, 8))
-  expect picker.set_rules(Rules { ..rental(), min_days: 0 }) fails :min_days_below_one
-  expect picker.rules() == rental() and picker.range() == july_range(5, 8)
-}
-
 // With a day's notice, nothing is left of a season on its last day.
 fn season_over() -> Rules {
   last_day = date("2027-09-30")

@@ -1,5 +1,5 @@
 // What the tests share. Dates are in 2027 unless they say otherwise.
-import rangepicker { Booking, Cell, DateRange, Fault, Picker, Rules, StayTerms }
+import rangepicker { Booking, Cell, DateRange, Fault, Picker, Rules, Season, StayTerms }
 import time { Date }
 
 pub fn date(text: Str) -> Date { Date.parse(text) else panic("that's a date") }
@@ -22,6 +22,10 @@ pub fn rental() -> Rules { Rules { today: july(1), period: :future } }
 
 // The same, let by the night.
 pub fn cottage(terms: StayTerms) -> Rules { Rules { ..rental(), stay_terms: terms } }
+
+pub fn two_to_fourteen(seasons: List<Season>) -> Rules {
+  cottage(StayTerms { min_nights: 2, max_nights: 14, seasons })
+}
 
 // Returns a picker in which this arrival is waiting for its departure.
 pub fn arriving(day: Date, rules: Rules) -> Picker {

@@ -1,6 +1,6 @@
-// A reason shouldn't send a guest to try something that will be refused as well.
-import rangepicker { Picker, Rules, Season, StayTerms }
-import ./helpers { arriving, choosing, cottage, date, july, july_range, says }
+// Reads the words of each reason, and tells a closed day from a wrong weekday.
+import rangepicker { Picker, Reason, Rules, Season, StayTerms }
+import ./helpers { arriving, choosing, cottage, july, july_range, says }
 
 // Nobody comes or goes from July 12 to 18.
 fn quiet_week(min_nights: Int) -> Rules {
@@ -28,38 +28,30 @@ test "a day with no end weekdays is closed to departures, unless the stay is too
     == "a stay has to be at least 3 nights long"
 }
 
-// Says what's wrong with July 11 and August 20, from July 10, if stays are of 7 to 14 nights.
-fn limits_named(min_days: Int, max_days: Int) -> (Text, Text) {
-  rules = Rules { ..cottage(StayTerms { min_nights: 7, max_nights: 14 }), min_days, max_days }
-  picker = arriving(july(10), rules)
-  (says(picker, july(11)), says(picker, date("2027-08-20")))
-}
+// The proofs stop at a reason's case, so only this table says that its words are true. A new case
+// needs a row.
+fn reason_in_words(reason: Reason) -> Text { "{reason}" }
 
-test "the stricter of two limits is named, and in a tie, the days" {
-  expect limits_named(each(3, 7), each(16, 30))
-    == ("a stay has to be at least 7 nights long", "a stay can be at most 14 nights long")
-  expect limits_named(10, 12)
-    == ("a range has to be at least 10 days long", "a range can be at most 12 days long")
-  expect limits_named(8, 15)
-    == ("a range has to be at least 8 days long", "a range can be at most 15 days long")
-}
-
-test "the minimum in days is compared with the one in nights that's in force on arrival" {
-  terms = StayTerms { min_nights: 5 }
-  rules = Rules { ..cottage(terms), min_days: 4 }
-  expect says(arriving(july(5), rules), july(7)) == "a stay has to be at least 5 nights long"
-  expect choosing(july_range(5, 7), rules)
-    == "last day, 2027-07-07: a stay has to be at least 5 nights long"
-
-  all_july = Season { first: july(1), last: july(31), min_nights: 2 }
-  looser = Rules { ..rules, stay_terms: StayTerms { ..terms, seasons: [all_july] } }
-  expect says(arriving(july(5), looser), july(6)) == "a range has to be at least 4 days long"
-}
-
-test "a maximum as large as can be is never the stricter" {
-  endless = Int.max_value()
-  by_nights = Rules { ..cottage(StayTerms { max_nights: 3 }), max_days: endless }
-  expect arriving(july(5), by_nights).refusal(july(20)) == :too_many_nights(3)
-  by_days = Rules { ..cottage(StayTerms { max_nights: endless }), max_days: 3 }
-  expect arriving(july(5), by_days).refusal(july(20)) == :too_long(3)
+test reason_in_words {
+  :in_the_past               => "this day is in the past"
+  :in_the_future             => "this day is in the future"
+  :too_early                 => "this day is too early"
+  :too_late                  => "this day is too late"
+  :blocked                   => "this day is blocked"
+  :night_booked(july(10))    => "the night of 2027-07-10 is booked"
+  :closed_to_arrivals        => "this day is closed to arrivals"
+  :not_a_start_weekday       => "a range can't start on this weekday"
+  :no_possible_end           => "no allowed range starts on this day"
+  :before_start              => "this day is before the first day"
+  :crosses_blocked(july(10)) => "the range would include 2027-07-10, which is blocked"
+  :whole_gap_only(july(13))  => "this gap has to be taken whole, until 2027-07-13"
+  :too_short(3)              => "a range has to be at least 3 days long"
+  :too_long(1)               => "a range can be at most 1 day long"
+  :too_long(14)              => "a range can be at most 14 days long"
+  :too_few_nights(1)         => "a stay has to be at least 1 night long"
+  :too_few_nights(7)         => "a stay has to be at least 7 nights long"
+  :too_many_nights(1)        => "a stay can be at most 1 night long"
+  :too_many_nights(14)       => "a stay can be at most 14 nights long"
+  :closed_to_departures      => "this day is closed to departures"
+  :not_an_end_weekday        => "a range can't end on this weekday"
 }

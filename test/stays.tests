@@ -1,54 +1,9 @@
 // Lets a cottage by the night, through the package's interface.
-import rangepicker { Booking, DateRange, Picker, Rules, Season, StayTerms, Weekday }
+import rangepicker { Booking, Picker, Rules, Season, StayTerms, Weekday }
 import time { Date }
 import ./helpers {
   after_new_rules, arriving, august, booking, choosing, cottage, date, july, july_range, rental,
-  says,
-}
-
-test "a stay takes at least one night, and a range can count them" {
-  var picker = arriving(july(9), cottage(StayTerms {}))
-  expect says(picker, july(9)) == "a stay has to be at least 1 night long"
-  expect picker.soonest_end() == july(10)
-  expect picker.click(july(10)) == :finished(DateRange { first: july(9), last: july(10) })
-  expect picker.range()?.nights() == 1 and picker.range()?.days() == 2
-}
-
-test "a minimum in days applies beside one in nights, and the stricter is named" {
-  picker = arriving(july(5), Rules { ..cottage(StayTerms { min_nights: 5 }), min_days: 4 })
-  expect says(picker, july(each(7, 8, 9))) == "a stay has to be at least 5 nights long"
-  expect says(picker, july(10)) == "available"
-
-  longer = arriving(july(5), Rules { ..cottage(StayTerms { min_nights: 2 }), min_days: 4 })
-  expect longer.soonest_end() == july(8)
-}
-
-test "the stricter maximum is named, and before the weekday" {
-  rules = Rules { ..cottage(StayTerms { max_nights: 2 }), max_days: 4, end_weekdays: [:wednesday] }
-  picker = arriving(july(5), rules)
-  expect says(picker, july(7)) == "available"
-  expect says(picker, july(each(8, 9))) == "a stay can be at most 2 nights long"
-}
-
-test "limits in days and nights that leave no length are valid, and offer nothing" {
-  picker = Picker(Rules { ..cottage(StayTerms { min_nights: 3 }), max_days: 3 })
-  expect picker.refusal(july(5)) == :no_possible_end
-}
-
-test "a stay can't run off the end of the calendar" {
-  picker = Picker(cottage(StayTerms {}))
-  expect picker.refusal(date("9999-12-30")) is none
-  expect picker.refusal(date("9999-12-31")) == :no_possible_end
-
-  endless = Picker(cottage(StayTerms { min_nights: Int.max_value() }))
-  expect endless.refusal(july(1)) == :no_possible_end
-}
-
-test "limits in nights that contradict themselves are refused" {
-  too_low = each(0, Int.min_value())
-  expect Picker(cottage(StayTerms { min_nights: too_low })) fails :min_nights_below_one
-  expect Picker(cottage(StayTerms { min_nights: 3, max_nights: 2 })) fails :max_nights_below_min
-  expect Picker(cottage(StayTerms { min_nights: 3, max_nights: 3 })).refusal(july(5)) is none
+  says, two_to_fourteen,
 }
 
 // Stays run from Saturday to Saturday, and July 10 to 17 is free between two bookings.
@@ -145,14 +100,6 @@ test "a backward range takes no night" {
     == "last day, 2027-07-02: this day is before the first day"
 }
 
-test "a booking may be in the past, but can't end before it begins" {
-  past = Booking { arrival: date("2026-07-03"), departure: date("2026-07-10") }
-  expect Picker(cottage(StayTerms { bookings: [past] })).refusal(july(3)) is none
-  expect Picker(cottage(StayTerms {
-    bookings: [past, booking(12, 10)],
-  })) fails :booking_ends_before_it_begins(july(12), july(10))
-}
-
 // Returns whether the night before a day is booked, and whether its own is.
 fn halves(day: Date, rules: Rules) -> (Bool, Bool) {
   cell = Picker(rules).cell(day)
@@ -180,10 +127,6 @@ test "a booking may fill the calendar" {
 
 fn september(day: Int) -> Date { Date.of(2027, 9, day) else panic("September has that day") }
 
-fn two_to_fourteen(seasons: List<Season>) -> Rules {
-  cottage(StayTerms { min_nights: 2, max_nights: 14, seasons })
-}
-
 test "a season's minimum may be above the maximum, and then nobody arrives in it" {
   rules = two_to_fourteen([Season { first: august(1), last: august(31), min_nights: 21 }])
   expect says(Picker(rules), each(july(31), september(1))) == "available"
@@ -199,18 +142,6 @@ test "a season may be looser than the year-round rules" {
 
   // It doesn't loosen a limit in days.
   expect arriving(july(6), Rules { ..rules, min_days: 3 }).soonest_end() == july(8)
-}
-
-test "a season may be in the past, but needs a night and its dates in order" {
-  past = Season { first: date("2026-07-01"), last: date("2026-07-01"), start_weekdays: [] }
-  expect Picker(two_to_fourteen([past])).refusal(july(1)) is none
-  expect Picker(two_to_fourteen([
-    Season { ..past, min_nights: 0 },
-  ])) fails :season_min_nights_below_one(past.first, past.last)
-  expect Picker(two_to_fourteen([
-    past,
-    Season { first: august(31), last: july(1) },
-  ])) fails :season_ends_before_it_begins(august(31), july(1))
 }
 
 fn summer() -> Season {
@@ -315,7 +246,4 @@ test "seasons can keep changeovers to the summers" {
   expect says(Picker(rules), august(31)) == "no allowed range starts on this day"
   expect says(Picker(rules), september(1)) == "this day is closed to arrivals"
   expect says(arriving(august(30), rules), september(1)) == "this day is closed to departures"
-
-  expect Picker(Rules { ..rules, start_weekdays: [] }) fails :no_start_weekdays
-  expect Picker(Rules { ..rules, end_weekdays: [] }) fails :no_end_weekdays
 }
