@@ -1,14 +1,11 @@
 import ./test/helpers {
-  after_new_rules, changing_rules, choose_fault, choosing, date, july, july_range, rental,
-  shown_cells,
+  after_new_rules, changing_rules, choose_fault, choosing, date, days_where, july, july_range,
+  rental, three_days_or_more,
 }
 
 fn first_fault(day: Int, reason: Reason) -> Fault { Fault { end: :first, date: july(day), reason } }
 
 fn last_fault(day: Int, reason: Reason) -> Fault { Fault { end: :last, date: july(day), reason } }
-
-// July 8 and 9 are free, but too close to the 10th to start a range.
-fn three_days_or_more() -> Rules { Rules { ..rental(), blocked: [july(10)], min_days: 3 } }
 
 test "two clicks choose a range, and a third starts another" {
   var picker = Picker(rental())
@@ -69,13 +66,13 @@ test "an earlier click begins again, if a range can start there" {
   var picker = Picker(three_days_or_more())
   _ = picker.click(july(15))
   picker.hover(july(5))
-  expect picker.preview() is none and picker.days_where(cell => cell.is_previewed) == []
+  expect picker.preview() is none and days_where(picker, cell => cell.is_previewed) == []
 
   expect picker.click(july(9)) == :refused(:no_possible_end)
   expect picker.selection == :started(july(15))
 
   expect picker.click(july(5)) == :started(july(5))
-  expect picker.days_where(cell => cell.is_chosen) == [5]
+  expect days_where(picker, cell => cell.is_chosen) == [5]
   expect picker.soonest_end() == july(7)
   expect picker.click(july(8)) == :finished(july_range(5, 8))
 }
@@ -97,148 +94,6 @@ test "a backward range can't be chosen, even from a first day that's waiting" {
   expect picker.selection == :started(july(15))
 }
 
-fn Picker.month_names(self) -> Text { @months().map(month => "{month}").join(" ") }
-
-test "a picker opens on today, facing the way that its period goes" {
-  ahead = Picker(rental(), months_shown: 2)
-  expect ahead.focus() == july(1) and ahead.month_names() == "2027-07 2027-08"
-
-  behind = Picker(Rules { today: july(1), period: :past }, months_shown: 2)
-  expect behind.focus() == july(1) and behind.month_names() == "2027-06 2027-07"
-
-  either = Picker(Rules { today: july(1), period: :any_time }, months_shown: 2)
-  expect either.focus() == july(1) and either.month_names() == "2027-07 2027-08"
-}
-
-test "a picker opens on the nearest limit if today is outside its limits" {
-  expect Picker(Rules { ..rental(), earliest: date("2028-05-01") }).focus() == date("2028-05-01")
-  expect Picker(Rules { today: july(1), period: :past, latest: date("2026-12-31") }).focus()
-    == date("2026-12-31")
-}
-
-test "a picker opens on today if its limits have crossed" {
-  today = july(each(1, 10, 15, 20, 31))
-  expect Picker(Rules { ..rental(), today, earliest: july(20), latest: july(10) }).focus() == today
-}
-
-test "a click moves the focus, even to a day that's refused" {
-  var picker = Picker(rental())
-  expect picker.click(date("2027-06-30")) == :refused(:in_the_past)
-  expect picker.focus() == date("2027-06-30") and picker.month_names() == "2027-06"
-}
-
-// Lists the day numbers of the shown cells that pass a test.
-fn Picker.days_where(self, matches: fn(Cell) -> Bool) -> List<Int> {
-  shown_cells(self).filter(matches).map(cell => Int(cell.date.day))
-}
-
-// The same with whole dates, for when several months are shown.
-fn Picker.dates_where(self, matches: fn(Cell) -> Bool) -> Text {
-  shown_cells(self).filter(matches).map(cell => "{cell.date}").join(" ")
-}
-
-test "the cells show which starts, and then which ends, can complete a range" {
-  saturdays: List<Weekday> = [:saturday]
-  var picker = Picker(Rules {
-    ..rental(),
-    blocked: [july(21)],
-    min_days: 8,
-    start_weekdays: saturdays,
-    end_weekdays: saturdays,
-  })
-
-  expect picker.days_where(cell => cell.is_available()) == [3, 10, 24, 31]
-  expect picker.cell(july(17)).reason == :no_possible_end
-
-  _ = picker.click(july(3))
-  expect picker.days_where(cell => cell.is_available()) == [10, 17]
-  expect picker.cell(july(24)).reason == :crosses_blocked(july(21))
-}
-
-test "the cells mark today, the focus and the chosen days" {
-  var picker = Picker(rental())
-  expect picker.days_where(cell => cell.is_chosen) == []
-  _ = picker.click(july(5))
-  expect picker.days_where(cell => cell.is_chosen) == [5]
-  _ = picker.click(july(8))
-  expect picker.days_where(cell => cell.is_chosen) == [5, 6, 7, 8]
-  expect picker.days_where(cell => cell.is_focused) == [8]
-  expect picker.days_where(cell => cell.is_today) == [1]
-}
-
-test "a range is marked across the end of a month or a year" {
-  (first, last, days) = each(
-    ("2027-07-30", "2027-08-03", "2027-07-30 2027-07-31 2027-08-01 2027-08-02 2027-08-03"),
-    ("2027-12-30", "2028-01-03", "2027-12-30 2027-12-31 2028-01-01 2028-01-02 2028-01-03"),
-    ("2028-02-27", "2028-03-02", "2028-02-27 2028-02-28 2028-02-29 2028-03-01 2028-03-02"),
-  )
-
-  var picker = Picker(rental(), months_shown: 14)
-  _ = picker.click(date(first))
-  picker.hover(date(last))
-  expect picker.dates_where(cell => cell.is_previewed) == days
-
-  _ = picker.click(date(last))
-  expect picker.dates_where(cell => cell.is_chosen) == days
-  expect picker.range()?.days() == 5
-}
-
-test "a day's mark isn't repeated in another month or year" {
-  var picker = Picker(rental(), months_shown: 14)
-  _ = picker.click(july(5))
-  picker.hover(july(6))
-  expect picker.dates_where(cell => cell.is_today) == "2027-07-01"
-  expect picker.dates_where(cell => cell.is_chosen) == "2027-07-05"
-  expect picker.dates_where(cell => cell.is_focused) == "2027-07-06"
-  expect picker.dates_where(cell => cell.is_previewed) == "2027-07-05 2027-07-06"
-}
-
-test "a grid's weeks start on the weekday that was asked for" {
-  shown = Picker(rental(), week_start: :sunday).grids()[0]
-  expect shown.headings[4] == :thursday and shown.weeks[0][4]?.date == july(1)
-}
-
-fn focus_after(from: Str, key: Key, week_start: Weekday) -> Text {
-  var picker = Picker(rental(), week_start: week_start)
-  picker.go_to(date(from))
-  _ = picker.press(key)
-  "{picker.focus()}"
-}
-
-test focus_after {
-  "2028-01-01", :left, :monday            => "2027-12-31"
-  "2028-02-28", :right, :monday           => "2028-02-29"
-  "2027-07-03", :up, :monday              => "2027-06-26"
-  "2027-07-28", :down, :monday            => "2027-08-04"
-  "2027-07-04", :home, :monday            => "2027-06-28"
-  "2027-07-04", :home, :sunday            => "2027-07-04"
-  "2027-07-04", :end, :monday             => "2027-07-04"
-  "2027-07-04", :end, :sunday             => "2027-07-10"
-  "2027-07-31", :page_up, :monday         => "2027-06-30"
-  "2027-12-15", :page_down, :monday       => "2028-01-15"
-  "2028-02-29", :shift_page_up, :monday   => "2027-02-28"
-  "2027-07-15", :shift_page_down, :monday => "2028-07-15"
-  "0000-01-01", :left, :monday            => "0000-01-01"
-  "0000-01-31", :page_up, :monday         => "0000-01-31"
-  "9999-12-28", :down, :monday            => "9999-12-28"
-  "9999-01-01", :shift_page_down, :monday => "9999-01-01"
-}
-
-test "a page key turns all the shown months" {
-  var picker = Picker(rental(), months_shown: 2)
-  _ = picker.press(:page_down)
-  expect picker.month_names() == "2027-08 2027-09"
-
-  picker.hover(date("2027-09-15"))
-  _ = picker.press(:page_up)
-  expect picker.month_names() == "2027-07 2027-08" and picker.focus() == date("2027-08-15")
-
-  picker.go_to(date("9999-12-01"))
-  picker.go_to(date("9999-11-01"))
-  _ = picker.press(:page_down)
-  expect picker.month_names() == "9999-11 9999-12" and picker.focus() == date("9999-12-01")
-}
-
 test "a range can be chosen by keys alone" {
   var picker = Picker(Rules { ..rental(), min_days: 3 })
   expect picker.press(:enter) == :started(july(1))
@@ -248,17 +103,6 @@ test "a range can be chosen by keys alone" {
   expect picker.press(:enter) == :finished(july_range(1, 9))
 }
 
-test "Escape gives up a started range, and keeps a finished one" {
-  var picker = Picker(rental())
-  _ = picker.click(july(5))
-  _ = picker.press(:escape)
-  expect picker.selection == :nothing
-
-  for day in [5, 8] { _ = picker.click(july(day)) }
-  _ = picker.press(:escape)
-  expect picker.range() == july_range(5, 8)
-}
-
 test "hovering previews a range only where a click would finish it" {
   var picker = Picker(Rules { ..rental(), blocked: [july(10)], min_days: 2 })
   picker.hover(july(8))
@@ -266,9 +110,9 @@ test "hovering previews a range only where a click would finish it" {
 
   _ = picker.click(july(5))
   picker.hover(july(8))
-  expect picker.days_where(cell => cell.is_previewed) == [5, 6, 7, 8]
+  expect days_where(picker, cell => cell.is_previewed) == [5, 6, 7, 8]
   picker.hover(july(each(4, 5, 10, 11)))
-  expect picker.days_where(cell => cell.is_previewed) == []
+  expect days_where(picker, cell => cell.is_previewed) == []
 }
 
 test "the keys go on from the pointer, and Enter chooses what's previewed" {
@@ -279,20 +123,6 @@ test "the keys go on from the pointer, and Enter chooses what's previewed" {
   expect picker.preview() == july_range(5, 15)
   expect picker.press(:enter) == :finished(july_range(5, 15))
   expect picker.preview() is none
-}
-
-test "a hover reaches every shown month, and no other" {
-  var picker = Picker(rental(), months_shown: 3)
-  picker.hover(date("2027-09-30"))
-  picker.hover(date(each("2027-06-30", "2027-10-01", "2028-07-01")))
-  expect picker.focus() == date("2027-09-30") and picker.month_names() == "2027-07 2027-08 2027-09"
-}
-
-test "a late hover doesn't bring back a month that was paged away" {
-  var picker = Picker(rental())
-  _ = picker.press(:page_down)
-  picker.hover(july(20))
-  expect picker.month_names() == "2027-08" and picker.focus() == date("2027-08-01")
 }
 
 test "the soonest end can be found when it's months away" {
@@ -428,5 +258,5 @@ test "a picker opens on a season's last day, and offers nothing" {
   expect picker.cell(date("2027-09-29")).reason == :in_the_past
   expect picker.cell(date("2027-09-30")).reason == :too_early
   expect picker.cell(date("2027-10-01")).reason == :too_late
-  expect picker.days_where(cell => cell.is_available()) == []
+  expect days_where(picker, cell => cell.is_available()) == []
 }

@@ -16,6 +16,17 @@ fn escape(edit picker: Picker) -> Selection {
   picker.selection
 }
 
+test "Escape gives up a started range, and keeps a finished one" {
+  var picker = Picker(rental())
+  _ = picker.click(july(5))
+  _ = picker.press(:escape)
+  expect picker.selection == :nothing
+
+  for day in [5, 8] { _ = picker.click(july(day)) }
+  _ = picker.press(:escape)
+  expect picker.range() == july_range(5, 8)
+}
+
 test "Escape brings back the range that a double click set aside" {
   var picker = double_clicked()
   expect picker.selection == :started(july(17)) and picker.range() is none

@@ -20,7 +20,10 @@ pub fn booking(arrival: Int, departure: Int) -> Booking {
 // Allows any range from July 1 on.
 pub fn rental() -> Rules { Rules { today: july(1), period: :future } }
 
-// The same, let by the night.
+// July 8 and 9 are free, but too close to the 10th to start a range.
+pub fn three_days_or_more() -> Rules { Rules { ..rental(), blocked: [july(10)], min_days: 3 } }
+
+// A rental that's let by the night.
 pub fn cottage(terms: StayTerms) -> Rules { Rules { ..rental(), stay_terms: terms } }
 
 pub fn two_to_fourteen(seasons: List<Season>) -> Rules {
@@ -38,8 +41,15 @@ pub fn says(picker: Picker, day: Date) -> Text {
   picker.cell(day).reason.map(reason => "{reason}") else "available"
 }
 
+pub fn shown_months(picker: Picker) -> Text { picker.months().map(month => "{month}").join(" ") }
+
 pub fn shown_cells(picker: Picker) -> List<Cell> {
   picker.grids().flat_map(grid => grid.weeks.flat_map(week => week.filter_map(place => place)))
+}
+
+// Lists the day numbers of the shown cells that pass a test.
+pub fn days_where(picker: Picker, matches: fn(Cell) -> Bool) -> List<Int> {
+  shown_cells(picker).filter(matches).map(cell => Int(cell.date.day))
 }
 
 // Calls `choose`, and returns the fault if it fails.
