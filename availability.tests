@@ -56,7 +56,7 @@ test "each end has its own weekdays" {
   expect days.range_refusal(july(3), july(10)) == :not_an_end_weekday
 }
 
-test "a gap that's too short for any range offers no start" {
+test "no start is offered between blocked days that are too close for any range" {
   days = Availability(Rules { ..rental(), blocked: [july(10), july(14), july(17)], min_days: 3 })
   expect days.start_refusal(july(11)) is none
   expect days.start_refusal(july(each(8, 9, 12, 13, 15, 16))) == :no_possible_end

@@ -47,14 +47,14 @@ test "a fault doesn't depend on a first day that's waiting" {
   expect picker.selection == :started(july(5))
 }
 
-test "a dropped range is told which end a booking has ruled out" {
-  (booked, words) = each(
+test "a dropped range is told which end a newly blocked day has ruled out" {
+  (day, words) = each(
     (5, "first day, 2027-07-05: this day is blocked"),
     (8, "last day, 2027-07-08: this day is blocked"),
     (7, "first day, 2027-07-05: no allowed range starts on this day"),
   )
 
-  changed = Rules { ..three_days_or_more(), blocked: [july(10), july(booked)] }
+  changed = Rules { ..three_days_or_more(), blocked: [july(10), july(day)] }
   expect after_new_rules(july_range(5, 8), three_days_or_more(), changed) == words
 }
 
@@ -80,7 +80,7 @@ test "a saved range and a dropped one are told which rule they break" {
   expect choose_fault(edit picker, july_range(5, 8)) == fault
 }
 
-test "a finished range is dropped if someone else books a day in it" {
+test "a finished range is dropped if a day in it becomes blocked" {
   var picker = Picker(rental())
   picker.choose(july_range(5, 8))
   expect picker.set_rules(Rules { ..rental(), blocked: [july(9)] }) is none

@@ -29,7 +29,7 @@ fn main() {
   }
 }
 
-// Each gap has three days, so only its first can start a range.
+// There are three days between one blocked day and the next, so only the first can start a range.
 fn can_start(number: Int) -> Bool { number % 4 == 0 and number + 3 <= days_in_calendar }
 
 // No range can reach the calendar's last day, so each of these is refused.
