@@ -1,6 +1,6 @@
 // Brings back a finished range by Escape, after another has been started.
 import rangepicker { Booking, Fault, Picker, Rules, Selection, StayTerms }
-import ./helpers { booking, changing_rules, cottage, date, july, july_range, rental }
+import ./helpers { booking, changing_rules, cottage, date, july, july_range, rental, shown_months }
 
 fn a_week_or_more() -> Rules { cottage(StayTerms { min_nights: 7 }) }
 
@@ -102,5 +102,26 @@ test "a range is forgotten when new rules drop the waiting first day" {
     == "first day, 2027-07-17: the night of 2027-07-17 is booked"
   expect picker.selection == :nothing
   if each(true, false) { expect picker.click(july(24)) == :started(july(24)) }
+  expect escape(edit picker) == :nothing
+}
+
+test "neither Escape nor new rules move the focus or the month" {
+  var picker = Picker(rental())
+  picker.choose(july_range(10, 17))
+  _ = picker.click(date("2027-10-02"))
+  expect escape(edit picker) == :finished(july_range(10, 17))
+  expect shown_months(picker) == "2027-10" and picker.focus() == date("2027-10-02")
+
+  expect changing_rules(edit picker, Rules { ..rental(), earliest: date("2027-12-01") })
+    == "first day, 2027-07-10: this day is too early"
+  expect shown_months(picker) == "2027-10" and picker.focus() == date("2027-10-02")
+}
+
+test "a range that was set aside is forgotten silently once its first day is past" {
+  var picker = Picker(rental())
+  picker.choose(july_range(1, 8))
+  _ = picker.click(july(20))
+  expect picker.set_rules(Rules { ..rental(), today: july(2) }) is none
+  expect picker.selection == :started(july(20))
   expect escape(edit picker) == :nothing
 }

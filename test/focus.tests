@@ -1,6 +1,6 @@
 // Opens a picker, and moves its focus and its months by keys, hovers and clicks.
-import rangepicker { Key, Picker, Rules, Weekday }
-import ./helpers { date, july, rental, shown_months }
+import rangepicker { DateRange, Key, Picker, Rules, Weekday }
+import ./helpers { august, date, july, rental, shown_months }
 
 test "a picker opens on today, facing the way that its period goes" {
   ahead = Picker(rental(), months_shown: 2)
@@ -71,6 +71,20 @@ test "a page key turns all the shown months" {
   expect shown_months(picker) == "9999-11 9999-12" and picker.focus() == date("9999-12-01")
 }
 
+test "paging goes on from the last day of a shorter month" {
+  var picker = Picker(rental())
+  picker.go_to(date("2028-01-31"))
+  for (key, focus) in [
+    (Key.page_down, "2028-02-29"),
+    (Key.page_down, "2028-03-29"),
+    (Key.page_up, "2028-02-29"),
+    (Key.page_up, "2028-01-29"),
+  ] {
+    _ = picker.press(key)
+    expect picker.focus() == date(focus)
+  }
+}
+
 test "a hover reaches every shown month, and no other" {
   var picker = Picker(rental(), months_shown: 3)
   picker.hover(date("2027-09-30"))
@@ -83,4 +97,14 @@ test "a late hover doesn't bring back a month that was paged away" {
   _ = picker.press(:page_down)
   picker.hover(july(20))
   expect shown_months(picker) == "2027-08" and picker.focus() == date("2027-08-01")
+}
+
+test "a hover is ignored in a month that's only drawn by grid" {
+  (months_shown, last) = each((1, july(28)), (2, august(4)))
+  var picker = Picker(rental(), months_shown: months_shown)
+  _ = picker.grid(august(1).year_month())
+  _ = picker.click(july(28))
+  picker.hover(august(4))
+  _ = picker.press(:enter)
+  expect picker.range() == DateRange { first: july(28), last }
 }

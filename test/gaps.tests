@@ -165,3 +165,14 @@ test "new rules keep a short stay only while it fills a gap" {
 
   expect after_new_rules(july_range(10, 13), cottage(three_nights()), cottage(terms)) == words
 }
+
+test "a stay in a gap needs the finished booking before it, and is ruled out by its own" {
+  june = Booking { arrival: date("2027-06-26"), departure: july(1) }
+  rules = cottage(filling([june, booking(4, 20)]))
+  expect after_new_rules(july_range(1, 4), rules, cottage(filling([booking(4, 20)])))
+    == "first day, 2027-07-01: no allowed range starts on this day"
+
+  with_own_booking = cottage(filling([june, booking(4, 20), booking(1, 4)]))
+  expect after_new_rules(july_range(1, 4), rules, with_own_booking)
+    == "first day, 2027-07-01: the night of 2027-07-01 is booked"
+}

@@ -1,6 +1,6 @@
 // Reads the words of each reason, and tells a closed day from a wrong weekday.
 import rangepicker { Picker, Reason, Rules, Season, StayTerms }
-import ./helpers { arriving, choosing, cottage, july, july_range, says }
+import ./helpers { arriving, august, choosing, cottage, july, july_range, says, two_to_fourteen }
 
 // Nobody comes or goes from July 12 to 18.
 fn quiet_week(min_nights: Int) -> Rules {
@@ -26,6 +26,22 @@ test "a day with no end weekdays is closed to departures, unless the stay is too
   expect picker.soonest_end() == july(19)
   expect says(arriving(july(10), quiet_week(3)), july(12))
     == "a stay has to be at least 3 nights long"
+}
+
+test "only an empty list of weekdays closes a day, and a minimum above the maximum doesn't" {
+  season = Season {
+    first: august(1),
+    last: august(31),
+    min_nights: 21,
+    start_weekdays: [:saturday],
+  }
+
+  picker = Picker(two_to_fourteen([season]))
+  expect says(picker, august(2)) == "a range can't start on this weekday"
+  expect says(picker, august(7)) == "no allowed range starts on this day"
+
+  closed = Picker(two_to_fourteen([Season { ..season, start_weekdays: [] }]))
+  expect says(closed, august(each(2, 7))) == "this day is closed to arrivals"
 }
 
 // The proofs stop at a reason's case, so only this table says that its words are true. A new case

@@ -64,9 +64,41 @@ test "invalid rules change nothing" {
   expect picker.rules() == rental() and picker.range() == july_range(5, 8)
 }
 
-fn taking(edit picker: Picker, terms: StayTerms) -> Text {
-  _ = picker.set_rules(cottage(terms)) catch mistake { return "{mistake}" }
+fn taking(edit picker: Picker, rules: Rules) -> Text {
+  _ = picker.set_rules(rules) catch mistake { return "{mistake}" }
   "accepted"
+}
+
+test "of several mistakes, each is named in its turn" {
+  var picker = Picker(rental())
+  var terms = StayTerms { min_nights: 0, max_nights: -1, bookings: [booking(12, 10)] }
+  var rules = Rules {
+    ..cottage(terms),
+    min_days: 0,
+    max_days: -1,
+    start_weekdays: [],
+    end_weekdays: [],
+  }
+
+  expect taking(edit picker, rules) == "min_days is less than 1"
+  rules.min_days = 1
+  expect taking(edit picker, rules) == "max_days is less than min_days"
+  rules.max_days = none
+  expect taking(edit picker, rules) == "start_weekdays is empty"
+  rules.start_weekdays = Weekday.all
+  expect taking(edit picker, rules) == "end_weekdays is empty"
+  rules.end_weekdays = Weekday.all
+  expect taking(edit picker, rules) == "min_nights is less than 1"
+
+  // The rules are now just those of a cottage with these terms.
+  expect rules == cottage(terms)
+  terms.min_nights = 1
+  expect taking(edit picker, cottage(terms)) == "max_nights is less than min_nights"
+  terms.max_nights = none
+  expect taking(edit picker, cottage(terms))
+    == "the booking from 2027-07-12 to 2027-07-10 ends before it begins"
+  terms.bookings = []
+  expect taking(edit picker, cottage(terms)) == "accepted"
 }
 
 test "the first backward booking is named, and the old rules stay until it's gone" {
@@ -78,22 +110,22 @@ test "the first backward booking is named, and the old rules stay until it's gon
     Booking { arrival: date("2026-01-05"), departure: date("2026-01-04") },
   ]
 
-  expect taking(edit picker, StayTerms { bookings })
+  expect taking(edit picker, cottage(StayTerms { bookings }))
     == "the booking from 2026-03-09 to 2026-03-02 ends before it begins"
   expect picker.range() == july_range(10, 17) and picker.rules() == cottage(StayTerms {})
 
-  expect taking(edit picker, StayTerms { bookings: [booking(10, 17)] }) == "accepted"
+  expect taking(edit picker, cottage(StayTerms { bookings: [booking(10, 17)] })) == "accepted"
   expect picker.selection == :nothing
 }
 
 test "a bad season is named, and a minimum below 1 comes before backward dates" {
   var picker = Picker(cottage(StayTerms {}))
   backward = Season { first: date("2027-08-31"), last: july(1) }
-  expect taking(edit picker, StayTerms { seasons: [backward] })
+  expect taking(edit picker, cottage(StayTerms { seasons: [backward] }))
     == "the season from 2027-08-31 to 2027-07-01 ends before it begins"
 
   september = Season { first: date("2027-09-01"), last: date("2027-09-30"), min_nights: 0 }
-  expect taking(edit picker, StayTerms { seasons: [backward, september] })
+  expect taking(edit picker, cottage(StayTerms { seasons: [backward, september] }))
     == "the season from 2027-09-01 to 2027-09-30 has a minimum of less than 1 night"
 }
 
@@ -114,26 +146,26 @@ test "of the bookings and seasons with the leading mistake, the first listed is 
   var picker = Picker(cottage(StayTerms {}))
   for at, (arrival, departure) in booked {
     if arrival <= departure { continue }
-    expect taking(edit picker, terms)
+    expect taking(edit picker, cottage(terms))
       == "the booking from {july(arrival)} to {july(departure)} ends before it begins"
     terms.bookings[at].departure = july(arrival)
   }
 
   for at, (first, last, least) in spells {
     if least is not some(-1 | 0) { continue }
-    expect taking(edit picker, terms)
+    expect taking(edit picker, cottage(terms))
       == "the season from {july(first)} to {july(last)} has a minimum of less than 1 night"
     terms.seasons[at].min_nights = 1
   }
 
   for at, (first, last, _) in spells {
     if first <= last { continue }
-    expect taking(edit picker, terms)
+    expect taking(edit picker, cottage(terms))
       == "the season from {july(first)} to {july(last)} ends before it begins"
     terms.seasons[at].last = july(first)
   }
 
-  expect taking(edit picker, terms) == "accepted"
+  expect taking(edit picker, cottage(terms)) == "accepted"
 }
 
 // The proofs stop at a mistake's case, so only these say that its words are true.
