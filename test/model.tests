@@ -34,9 +34,9 @@ type Bookings = List<Span> where it.size <= 4
 // An empty list closes the season.
 type OpenWeekdays = List<Weekday> where it.size <= 4
 
-data Spell { span: Span, min_nights: Nights?, start_on: OpenWeekdays?, end_on: OpenWeekdays? }
+data ModelSeason { span: Span, min_nights: Nights?, start_on: OpenWeekdays?, end_on: OpenWeekdays? }
 
-fn Spell.season(self, window: Window) -> Season {
+fn ModelSeason.dated(self, window: Window) -> Season {
   Season {
     first: window.date(@span.first),
     last: window.date(@span.last()),
@@ -46,17 +46,17 @@ fn Spell.season(self, window: Window) -> Season {
   }
 }
 
-type Spells = List<Spell> where it.size <= 4
+type ModelSeasons = List<ModelSeason> where it.size <= 4
 
-data Letting {
+data ModelStayTerms {
   min_nights: Nights,
   lengths: Length?,  // How many different numbers of nights are allowed.
   bookings: Bookings,
-  spells: Spells,
+  seasons: ModelSeasons,
   fill_gaps: Bool,
 }
 
-fn Letting.stay_terms(self, window: Window) -> StayTerms {
+fn ModelStayTerms.dated(self, window: Window) -> StayTerms {
   StayTerms {
     min_nights: @min_nights,
     max_nights: @lengths.map(lengths => @min_nights + lengths - 1),
@@ -64,32 +64,32 @@ fn Letting.stay_terms(self, window: Window) -> StayTerms {
       arrival: window.date(span.first),
       departure: window.date(span.last()),
     }),
-    seasons: @spells.map(spell => spell.season(window)),
+    seasons: @seasons.map(season => season.dated(window)),
     fill_gaps: @fill_gaps,
   }
 }
 
-fn Letting.spells_on(self, day: Day) -> List<Spell> {
-  @spells.filter(spell => spell.span.first <= day <= spell.span.last())
+fn ModelStayTerms.seasons_on(self, day: Day) -> List<ModelSeason> {
+  @seasons.filter(season => season.span.first <= day <= season.span.last())
 }
 
-fn Letting.min_nights_on(self, day: Day) -> Int {
-  @spells_on(day).filter_map(spell => spell.min_nights).last() else @min_nights
+fn ModelStayTerms.min_nights_on(self, day: Day) -> Int {
+  @seasons_on(day).filter_map(season => season.min_nights).last() else @min_nights
 }
 
-fn Letting.is_booked(self, night: Int) -> Bool {
+fn ModelStayTerms.is_booked(self, night: Int) -> Bool {
   @bookings.any(span => span.first <= night < span.last())
 }
 
-fn Letting.has_no_arrivals(self, day: Day) -> Bool {
-  @spells_on(day).filter_map(spell => spell.start_on?.size).last() == some(0)
+fn ModelStayTerms.has_no_arrivals(self, day: Day) -> Bool {
+  @seasons_on(day).filter_map(season => season.start_on?.size).last() == some(0)
 }
 
-fn Letting.has_no_departures(self, day: Day) -> Bool {
-  @spells_on(day).filter_map(spell => spell.end_on?.size).last() == some(0)
+fn ModelStayTerms.has_no_departures(self, day: Day) -> Bool {
+  @seasons_on(day).filter_map(season => season.end_on?.size).last() == some(0)
 }
 
-fn Letting.fills_gap(self, arrival: Day, departure: Day) -> Bool {
+fn ModelStayTerms.fills_gap(self, arrival: Day, departure: Day) -> Bool {
   for night in arrival..departure {
     if @is_booked(night) { return false }
   }
@@ -102,7 +102,7 @@ fn Letting.fills_gap(self, arrival: Day, departure: Day) -> Bool {
     and not @has_no_departures(departure)
 }
 
-fn Letting.allows(self, arrival: Day, departure: Day) -> Bool {
+fn ModelStayTerms.allows(self, arrival: Day, departure: Day) -> Bool {
   var nights = 0
   for night in arrival..departure {
     if @is_booked(night) { return false }
@@ -113,7 +113,7 @@ fn Letting.allows(self, arrival: Day, departure: Day) -> Bool {
     and (if @lengths is some(lengths) { nights < @min_nights + lengths } else { true })
 }
 
-data Terms {
+data ModelRules {
   today: Day,
   period: Period,
   limits: (Day, Day)?,  // The earliest and latest days, which may cross. None is the whole window.
@@ -122,14 +122,14 @@ data Terms {
   lengths: Length?,  // How many different lengths are allowed.
   no_start_on: ClosedWeekdays,
   no_end_on: ClosedWeekdays,
-  letting: Letting?,
+  stay_terms: ModelStayTerms?,
 }
 
-fn Terms.earliest(self) -> Day { @limits.map(limits => limits.0) else 1 }
+fn ModelRules.earliest(self) -> Day { @limits.map(limits => limits.0) else 1 }
 
-fn Terms.latest(self) -> Day { @limits.map(limits => limits.1) else 31 }
+fn ModelRules.latest(self) -> Day { @limits.map(limits => limits.1) else 31 }
 
-fn Terms.rules(self, window: Window) -> Rules {
+fn ModelRules.dated(self, window: Window) -> Rules {
   Rules {
     today: window.date(@today),
     period: @period,
@@ -140,7 +140,7 @@ fn Terms.rules(self, window: Window) -> Rules {
     max_days: @lengths.map(lengths => @min_days + lengths - 1),
     start_weekdays: Weekday.all.filter(weekday => not @no_start_on.has(weekday)),
     end_weekdays: Weekday.all.filter(weekday => not @no_end_on.has(weekday)),
-    stay_terms: @letting.map(letting => letting.stay_terms(window)),
+    stay_terms: @stay_terms.map(terms => terms.dated(window)),
   }
 }
 
@@ -154,7 +154,7 @@ const first_week: [Weekday; 7] = [
   :wednesday,
 ]
 
-fn Terms.allows(self, first: Day, last: Day) -> Bool {
+fn ModelRules.allows(self, first: Day, last: Day) -> Bool {
   var length = 0
   for day in first..=last {
     if @blocked.has(day) or day < @earliest() or day > @latest() { return false }
@@ -162,37 +162,37 @@ fn Terms.allows(self, first: Day, last: Day) -> Bool {
     length += 1
   }
 
-  fills_gap = @letting is some(letting) and letting.fills_gap(first, last)
+  fills_gap = @stay_terms is some(terms) and terms.fills_gap(first, last)
   (fills_gap or length >= @min_days and @is_start_weekday(first) and @is_end_weekday(last))
     and (if @lengths is some(lengths) { length < @min_days + lengths } else { true })
-    and (if @letting is some(letting) { letting.allows(first, last) } else { true })
+    and (if @stay_terms is some(terms) { terms.allows(first, last) } else { true })
 }
 
-fn Terms.is_start_weekday(self, day: Day) -> Bool {
+fn ModelRules.is_start_weekday(self, day: Day) -> Bool {
   weekday = first_week[(day - 1) % 7]
-  if @letting is some(letting)
-      and letting.spells_on(day).filter_map(spell => spell.start_on).last() is some(open) {
+  if @stay_terms is some(terms)
+      and terms.seasons_on(day).filter_map(season => season.start_on).last() is some(open) {
     return open.has(weekday)
   }
 
   not @no_start_on.has(weekday)
 }
 
-fn Terms.is_end_weekday(self, day: Day) -> Bool {
+fn ModelRules.is_end_weekday(self, day: Day) -> Bool {
   weekday = first_week[(day - 1) % 7]
-  if @letting is some(letting)
-      and letting.spells_on(day).filter_map(spell => spell.end_on).last() is some(open) {
+  if @stay_terms is some(terms)
+      and terms.seasons_on(day).filter_map(season => season.end_on).last() is some(open) {
     return open.has(weekday)
   }
 
   not @no_end_on.has(weekday)
 }
 
-fn Terms.is_booked(self, night: Int) -> Bool {
-  @letting is some(letting) and letting.is_booked(night)
+fn ModelRules.is_booked(self, night: Int) -> Bool {
+  @stay_terms is some(terms) and terms.is_booked(night)
 }
 
-fn Terms.can_start(self, first: Day) -> Bool {
+fn ModelRules.can_start(self, first: Day) -> Bool {
   for last in 1..=31 {
     if @allows(first, last) { return true }
   }
@@ -201,18 +201,18 @@ fn Terms.can_start(self, first: Day) -> Bool {
 }
 
 // Returns the end at fault and its day. There's no last day while a first one is waiting.
-fn Terms.fault(self, first: Day, last: Day?) -> (RangeEnd, Day)? {
+fn ModelRules.fault(self, first: Day, last: Day?) -> (RangeEnd, Day)? {
   if not @can_start(first) { return (:first, first) }
   if last is some(day) and not @allows(first, day) { return (:last, day) }
   none
 }
 
-fn Terms.opening_day(self) -> Day {
+fn ModelRules.opening_day(self) -> Day {
   if @latest() < @earliest() { @today } else { @today.clamp(@earliest(), @latest()) }
 }
 
-data Model {
-  terms: Terms,
+data ModelPicker {
+  rules: ModelRules,
   focus: Day,
   first: Day? = none,
   last: Day? = none,
@@ -221,15 +221,15 @@ data Model {
 }
 
 // Returns the first day that's waiting, if this day is judged as its last.
-fn Model.first_for(self, day: Day) -> Day? {
+fn ModelPicker.first_for(self, day: Day) -> Day? {
   if @last is none and @first is some(first) and day >= first { first } else { none }
 }
 
-fn Model.is_available(self, day: Day) -> Bool {
-  if @first_for(day) is some(first) { @terms.allows(first, day) } else { @terms.can_start(day) }
+fn ModelPicker.is_available(self, day: Day) -> Bool {
+  if @first_for(day) is some(first) { @rules.allows(first, day) } else { @rules.can_start(day) }
 }
 
-fn Model.click(edit self, day: Day) {
+fn ModelPicker.click(edit self, day: Day) {
   @focus = day
   if not @is_available(day) { return }
   if @first_for(day) is some(first) {
@@ -241,30 +241,30 @@ fn Model.click(edit self, day: Day) {
   }
 }
 
-fn Model.escape(edit self) {
+fn ModelPicker.escape(edit self) {
   @first = @kept.map(range => range.0)
   @last = @kept.map(range => range.1)
 }
 
-fn Model.clear(edit self) {
+fn ModelPicker.clear(edit self) {
   @first = none
   @last = none
   @kept = none
 }
 
-fn Model.choose(edit self, first: Day, last: Day) -> (RangeEnd, Day)? {
-  fault = @terms.fault(first, last)
+fn ModelPicker.choose(edit self, first: Day, last: Day) -> (RangeEnd, Day)? {
+  fault = @rules.fault(first, last)
   if fault is none {
-    self = Model { terms: @terms, focus: first, first, last, kept: (first, last) }
+    self = ModelPicker { rules: @rules, focus: first, first, last, kept: (first, last) }
   }
 
   fault
 }
 
-fn Model.change_terms(edit self, terms: Terms) -> (RangeEnd, Day)? {
-  @terms = terms
-  if @kept is some((first, last)) and not terms.allows(first, last) { @kept = none }
-  fault = terms.fault(try @first, @last)
+fn ModelPicker.set_rules(edit self, rules: ModelRules) -> (RangeEnd, Day)? {
+  @rules = rules
+  if @kept is some((first, last)) and not rules.allows(first, last) { @kept = none }
+  fault = rules.fault(try @first, @last)
   if fault is not none { @clear() }
   fault
 }
@@ -278,7 +278,7 @@ fn expect_same_fault(found: Fault?, expected: (RangeEnd, Day)?, rules: Rules, wi
   }
 }
 
-fn expect_same_cells(picker: Picker, model: Model, window: Window) {
+fn expect_same_cells(picker: Picker, model: ModelPicker, window: Window) {
   cells = shown_cells(picker)
   expect picker.grids()[0].weeks.sum(week => week.count(place => place is not none))
     == window.ends_on
@@ -297,11 +297,11 @@ fn expect_same_cells(picker: Picker, model: Model, window: Window) {
   for day in 1..=31 {
     cell = cells[before + day - 1]
     expect cell.date == window.date(day)
-    expect cell.is_today == (day == model.terms.today)
+    expect cell.is_today == (day == model.rules.today)
     expect cell.is_focused == (day == model.focus)
     expect cell.is_available() == model.is_available(day)
-    expect cell.is_night_booked == model.terms.is_booked(day)
-    expect cell.is_night_before_booked == model.terms.is_booked(day - 1)
+    expect cell.is_night_booked == model.rules.is_booked(day)
+    expect cell.is_night_before_booked == model.rules.is_booked(day - 1)
     expect cell.is_chosen
       == (model.first is some(first) and first <= day <= (model.last else first))
     expect cell.is_previewed
@@ -311,7 +311,7 @@ fn expect_same_cells(picker: Picker, model: Model, window: Window) {
   }
 }
 
-// Most days are unavailable under most terms, so `click_available` picks among those that aren't.
+// Most days are unavailable under most rules, so `click_available` picks among those that aren't.
 type Step =
   | click(Day)
   | click_available(u8)
@@ -320,18 +320,18 @@ type Step =
   | escape
   | clear
   | choose(Day, Day)
-  | change_terms(Terms)
+  | set_rules(ModelRules)
   | block_only(Day)
 
-fn expect_same_steps(terms: Terms, steps: [Step], window: Window) {
-  var picker = Picker(terms.rules(window), months_shown: 2)
-  var model = Model { terms, focus: terms.today }
-  expect picker.focus() == window.date(terms.opening_day())
+fn expect_same_steps(rules: ModelRules, steps: [Step], window: Window) {
+  var picker = Picker(rules.dated(window), months_shown: 2)
+  var model = ModelPicker { rules, focus: rules.today }
+  expect picker.focus() == window.date(rules.opening_day())
 
   // Coming back from a later month shows the one that the window begins in, and the next.
   _ = picker.press(:shift_page_down)
   picker.go_to(window.date(1))
-  picker.hover(window.date(terms.today))
+  picker.hover(window.date(rules.today))
   expect_same_cells(picker, model, window)
   for step in steps {
     match step {
@@ -367,9 +367,9 @@ fn expect_same_steps(terms: Terms, steps: [Step], window: Window) {
         fault = choose_fault(edit picker, range)
         expect_same_fault(fault, model.choose(first, last), picker.rules(), window)
       }
-      :change_terms(changed) => change_both(edit picker, edit model, changed, window)
+      :set_rules(changed) => change_both(edit picker, edit model, changed, window)
       :block_only(day) => {
-        changed = Terms { ..model.terms, blocked: [day] }
+        changed = ModelRules { ..model.rules, blocked: [day] }
         change_both(edit picker, edit model, changed, window)
       }
     }
@@ -378,13 +378,13 @@ fn expect_same_steps(terms: Terms, steps: [Step], window: Window) {
   }
 }
 
-fn change_both(edit picker: Picker, edit model: Model, terms: Terms, window: Window) {
-  fault = picker.set_rules(terms.rules(window))
-  expect_same_fault(fault, model.change_terms(terms), picker.rules(), window)
+fn change_both(edit picker: Picker, edit model: ModelPicker, rules: ModelRules, window: Window) {
+  fault = picker.set_rules(rules.dated(window))
+  expect_same_fault(fault, model.set_rules(rules), picker.rules(), window)
 }
 
-test "every cell agrees with the model after every step" (terms: Terms, steps: List<Step>) {
-  expect_same_steps(terms, steps, each(Window.all))
+test "every cell agrees with the model after every step" (rules: ModelRules, steps: List<Step>) {
+  expect_same_steps(rules, steps, each(Window.all))
 }
 
 type FewSteps = List<Step> where it.size <= 4
@@ -399,8 +399,8 @@ test "Escape agrees with the model, whatever happens after a range is set aside"
   expect_same_steps(any_range(), before + between + [:escape], each(Window.all))
 }
 
-fn any_range() -> Terms {
-  Terms {
+fn any_range() -> ModelRules {
+  ModelRules {
     today: 1,
     period: :any_time,
     limits: none,
@@ -409,22 +409,23 @@ fn any_range() -> Terms {
     lengths: none,
     no_start_on: [],
     no_end_on: [],
-    letting: none,
+    stay_terms: none,
   }
 }
 
-// The reasons, in the ticket's order, under terms that have no period.
-fn Terms.departure_reason(
+// Returns the first reason that applies to a departure, under rules that have stay terms, and whose
+// period and limits take in the whole window.
+fn ModelRules.departure_reason(
   self,
-  letting: Letting,
   arrival: Day,
   departure: Day,
   ends: [Day],  // Every allowed departure from this arrival.
   window: Window,
 ) -> Reason? {
+  terms = @stay_terms else panic("these rules have stay terms")
   if @blocked.has(departure) { return :blocked }
   for night in arrival..departure {
-    if letting.is_booked(night) { return :night_booked(window.date(night)) }
+    if terms.is_booked(night) { return :night_booked(window.date(night)) }
   }
 
   for day in arrival..departure {
@@ -432,17 +433,18 @@ fn Terms.departure_reason(
   }
 
   if @allows(arrival, departure) { return none }
-  if ends is [closing] and letting.fills_gap(arrival, closing) {
+  if ends is [closing] and terms.fills_gap(arrival, closing) {
     return :whole_gap_only(window.date(closing))
   }
 
-  if @length_reason(letting, arrival, departure - arrival + 1) is some(reason) { return reason }
-  if letting.has_no_departures(departure) { return :closed_to_departures }
+  if @length_reason(arrival, departure - arrival + 1) is some(reason) { return reason }
+  if terms.has_no_departures(departure) { return :closed_to_departures }
   if @is_end_weekday(departure) { none } else { :not_an_end_weekday }
 }
 
-fn Terms.length_reason(self, letting: Letting, arrival: Day, days: Int) -> Reason? {
-  shortest = max(@min_days, letting.min_nights_on(arrival) + 1)
+fn ModelRules.length_reason(self, arrival: Day, days: Int) -> Reason? {
+  terms = @stay_terms else panic("these rules have stay terms")
+  shortest = max(@min_days, terms.min_nights_on(arrival) + 1)
   if days < shortest {
     return if shortest == @min_days { :too_short(shortest) } else { :too_few_nights(shortest - 1) }
   }
@@ -450,43 +452,42 @@ fn Terms.length_reason(self, letting: Letting, arrival: Day, days: Int) -> Reaso
   // The stricter maximum is the first that a lengthening stay comes to.
   for longest in 1..days {
     if @lengths == some(longest - @min_days + 1) { return :too_long(longest) }
-    if letting.lengths == some(longest - letting.min_nights) {
-      return :too_many_nights(longest - 1)
-    }
+    if terms.lengths == some(longest - terms.min_nights) { return :too_many_nights(longest - 1) }
   }
 
   none
 }
 
-fn Terms.arrival_reason(self, day: Day, window: Window) -> Reason? {
+// The same for an arrival.
+fn ModelRules.arrival_reason(self, day: Day, window: Window) -> Reason? {
   if @blocked.has(day) { return :blocked }
   if @is_booked(day) { return :night_booked(window.date(day)) }
   if @can_start(day) { return none }
-  if @letting is some(letting) and letting.has_no_arrivals(day) { return :closed_to_arrivals }
+  if @stay_terms is some(terms) and terms.has_no_arrivals(day) { return :closed_to_arrivals }
   if @is_start_weekday(day) { :no_possible_end } else { :not_a_start_weekday }
 }
 
-// Generated terms often allow nothing, so here the stay terms do nearly all of the refusing.
-fn Letting.with_few_rules(self, blocked: Day?, no_end_on: ClosedWeekdays) -> Terms {
-  Terms {
+// Generated rules often allow nothing, so here the stay terms do nearly all of the refusing.
+fn ModelStayTerms.with_few_rules(self, blocked: Day?, no_end_on: ClosedWeekdays) -> ModelRules {
+  ModelRules {
     ..any_range(),
     blocked: if blocked is some(day) { [day] } else { [] },
     no_end_on,
-    letting: self,
+    stay_terms: self,
   }
 }
 
-fn expect_same_reasons(terms: Terms, letting: Letting, window: Window) {
-  var picker = Picker(terms.rules(window))
+fn expect_same_reasons(rules: ModelRules, window: Window) {
+  var picker = Picker(rules.dated(window))
   for arrival in 1..=31 {
     picker.clear()
-    expect picker.refusal(window.date(arrival)) == terms.arrival_reason(arrival, window)
+    expect picker.refusal(window.date(arrival)) == rules.arrival_reason(arrival, window)
     if picker.click(window.date(arrival)) is :refused(_) { continue }
 
-    ends = List.filled_by(31, at => Day(at + 1)).filter(day => terms.allows(arrival, day))
+    ends = List.filled_by(31, at => Day(at + 1)).filter(day => rules.allows(arrival, day))
     var soonest: Date? = none
     for departure in reverse arrival..=31 {
-      reason = terms.departure_reason(letting, arrival, departure, ends, window)
+      reason = rules.departure_reason(arrival, departure, ends, window)
       expect picker.refusal(window.date(departure)) == reason
       if reason is none { soonest = window.date(departure) }
     }
@@ -496,24 +497,25 @@ fn expect_same_reasons(terms: Terms, letting: Letting, window: Window) {
 }
 
 test "every arrival and departure has the model's reason" (
-  letting: Letting,
+  terms: ModelStayTerms,
   blocked: Day?,
   no_end_on: ClosedWeekdays,
 ) {
-  expect_same_reasons(letting.with_few_rules(blocked, no_end_on), letting, each(Window.all))
+  expect_same_reasons(terms.with_few_rules(blocked, no_end_on), each(Window.all))
 }
 
 test "every departure has the model's reason under limits in both days and nights" (
-  letting: Letting,
+  terms: ModelStayTerms,
   min_days: Length,
   lengths: Length?,
 ) {
-  expect_same_reasons(Terms { ..any_range(), min_days, lengths, letting }, letting, :month_end)
+  rules = ModelRules { ..any_range(), min_days, lengths, stay_terms: terms }
+  expect_same_reasons(rules, :month_end)
 }
 
 // Generated bookings seldom leave a gap, so here two of them are put around one.
 test "every arrival and departure in a gap has the model's reason" (
-  drawn: Letting,
+  drawn: ModelStayTerms,
   gap: Span,
   blocked: Day?,
   no_start_on: ClosedWeekdays,
@@ -521,7 +523,7 @@ test "every arrival and departure in a gap has the model's reason" (
 ) {
   before = Span { first: max(gap.first - 1, 1), more_days: 1 }
   after = Span { first: gap.last(), more_days: 1 }
-  letting = Letting { ..drawn, bookings: [before, after], fill_gaps: true }
-  terms = Terms { ..letting.with_few_rules(blocked, no_end_on), no_start_on }
-  expect_same_reasons(terms, letting, each(Window.all))
+  terms = ModelStayTerms { ..drawn, bookings: [before, after], fill_gaps: true }
+  rules = ModelRules { ..terms.with_few_rules(blocked, no_end_on), no_start_on }
+  expect_same_reasons(rules, each(Window.all))
 }
