@@ -2,10 +2,10 @@
 // days, the bookings and the seasons, however long the range is.
 import time { Date, DayNumber }
 import ./bookings { BookedNights }
-import ./rules { InvalidRules, Reason, Rules, is_within, precedes }
+import ./dates { is_within, night_count, precedes }
+import ./rules { InvalidRules, Reason, Rules }
 import ./seasons { Seasons }
 import ./selection { Fault, Selection }
-import ./stay { night_count }
 
 // `blocked` has the rules' blocked days, in order.
 pub type Availability {

@@ -1,7 +1,7 @@
 // Finds booked nights by a binary search, however many bookings there are and however they overlap.
 import time { Date }
-import ./rules { precedes }
-import ./stay { Booking, is_night_of, night_count }
+import ./dates { is_night_of, night_count, precedes }
+import ./stay { Booking }
 
 // Each run takes a night, and ends later than the one before it without beginning earlier.
 pub type BookedNights { runs: List<Booking> }

@@ -1,7 +1,8 @@
 // What a picker gives its caller to draw.
 import time { Date, YearMonth }
 import ./layout { column_of, row_of }
-import ./rules { Reason, Weekday }
+import ./rules { Reason }
+import ./weekday { Weekday }
 
 pub data Cell {
   date: Date,

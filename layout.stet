@@ -1,6 +1,6 @@
 // Arranges the dates of a month in weeks.
 import time { Date, YearMonth }
-import ./rules { Weekday }
+import ./weekday { Weekday }
 
 // The places before the 1st and after the month's last day are none.
 pub type Week = [Date?; 7]

@@ -7,16 +7,18 @@ must not panic
 
 import time { Date, YearMonth }
 import ./availability { Availability }
+import ./dates { is_within, night_count, precedes }
 import ./grid
 import ./layout
-import ./rules { is_within, precedes }
+import ./rules
 import ./selection
 import ./stay
 import ./view { View }
+import ./weekday
 
 pub type Rules = rules.Rules
 pub type Period = rules.Period
-pub type Weekday = rules.Weekday
+pub type Weekday = weekday.Weekday
 pub type StayTerms = stay.StayTerms
 pub type Booking = stay.Booking
 pub type Season = stay.Season
@@ -226,9 +228,8 @@ pub fn Picker.cell(self, day: Date) -> Cell {
       and is_within(day, first, @focus()))
 
   claim result.is_night_booked == @rules().is_booked(day)
-  claim result.is_night_before_booked == any night: Date {
-    stay.night_count(night, day) == 1 and @rules().is_booked(night)
-  }
+  claim result.is_night_before_booked
+    == any night: Date { night_count(night, day) == 1 and @rules().is_booked(night) }
 
   // A blocked day never looks as if it could be had.
   claim if @rules().blocked.has(day) {

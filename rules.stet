@@ -1,17 +1,8 @@
 // What a caller asks of a range, and the reasons for which a day can be refused.
 import time { Date }
-import ./stay { StayTerms, is_night_of, night_count }
-
-// The numbers are those of `Date.weekday`.
-pub table Weekday | number: Int {
-  monday          | 1
-  tuesday         | 2
-  wednesday       | 3
-  thursday        | 4
-  friday          | 5
-  saturday        | 6
-  sunday          | 7
-}
+import ./dates { days_apart, is_night_of, is_within, length, night_count, precedes }
+import ./stay { StayTerms }
+import ./weekday { Weekday, falls_on }
 
 // Which side of today a range has to be on. Today itself is on both.
 pub type Period = future | past | any_time
@@ -410,20 +401,4 @@ pub spec fn Rules.is_nearest_to_today(self, day: Date) -> Bool {
   @is_in_limits(day) and every other: Date {
     if @is_in_limits(other) { days_apart(day, @today) <= days_apart(other, @today) }
   }
-}
-
-pub spec fn days_apart(a: Date, b: Date) -> Int { (time.epoch_day(a) - time.epoch_day(b)).abs() }
-
-pub spec fn length(first: Date, last: Date) -> Int {
-  time.epoch_day(last) - time.epoch_day(first) + 1
-}
-
-pub spec fn precedes(a: Date, b: Date) -> Bool { time.epoch_day(a) < time.epoch_day(b) }
-
-pub spec fn is_within(day: Date, first: Date, last: Date) -> Bool {
-  not precedes(day, first) and not precedes(last, day)
-}
-
-pub spec fn falls_on(day: Date, weekdays: [Weekday]) -> Bool {
-  any weekday in weekdays { weekday.number == time.weekday_of(day) }
 }

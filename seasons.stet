@@ -1,9 +1,11 @@
 // Looks up the terms that are in force on a day. The seasons are laid over the year-round rules
 // just once, so an answer takes a binary search, however many there are and however they overlap.
 import time { Date, DayNumber }
-import ./rules { Reason, Rules, Weekday, falls_on, precedes }
+import ./dates { precedes }
+import ./rules { Reason, Rules }
 import ./stay
 import ./timeline { Timeline }
+import ./weekday { Weekday, falls_on }
 
 pub type Seasons {
   min_nights: Timeline<Int>,

@@ -1,7 +1,7 @@
 // How far someone has got in choosing a range, and what can be wrong with their choice.
 import time { Date }
-import ./rules { Reason, Rules, is_within, length }
-import ./stay { night_count }
+import ./dates { is_within, length, night_count }
+import ./rules { Reason, Rules }
 
 // Both ends are included.
 pub data DateRange { first: Date, last: Date }

@@ -1,7 +1,9 @@
 // The terms for letting by the night. Under them, a range's first day is an arrival and its last a
 // departure, and it takes the night of each of its days but the last.
 import time { Date }
-import ./rules { InvalidRules, Weekday, is_within, precedes }
+import ./dates { is_night_of, is_within, night_count, precedes }
+import ./rules { InvalidRules }
+import ./weekday { Weekday }
 
 pub data StayTerms {
   min_nights: Int = 1,
@@ -129,13 +131,4 @@ pub spec fn Booking.is_clear_of(self, arrival: Date, departure: Date) -> Bool {
   not precedes(arrival, @departure)
     or not precedes(@arrival, departure)
     or not precedes(@arrival, @departure)
-}
-
-// A night has the date of the day on which it begins.
-pub spec fn is_night_of(night: Date, arrival: Date, departure: Date) -> Bool {
-  not precedes(night, arrival) and precedes(night, departure)
-}
-
-pub spec fn night_count(arrival: Date, departure: Date) -> Int {
-  time.epoch_day(departure) - time.epoch_day(arrival)
 }
