@@ -57,7 +57,7 @@ pub fn Seasons.new(rules: Rules) -> Seasons {
           == stay.end_weekdays_under(terms.seasons[..at], rules.end_weekdays, day)
       }
 
-      prove not terms.has_mistake(:season_ends_before_it_begins(season.first, season.last))
+      prove not rules.has_mistake(:season_ends_before_it_begins(season.first, season.last))
       (first, last) = (season.first.day_number(), season.last.day_number())
       if season.min_nights is some(nights) { min_nights.set(first, last, nights) }
       if season.start_weekdays is some(weekdays) { start_weekdays.set(first, last, weekdays) }

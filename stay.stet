@@ -2,7 +2,6 @@
 // departure, and it takes the night of each of its days but the last.
 import time { Date }
 import ./dates { is_night_of, is_within, night_count, precedes }
-import ./rules { InvalidRules }
 import ./weekday { Weekday }
 
 pub data StayTerms {
@@ -30,43 +29,7 @@ pub data Season {
   end_weekdays: List<Weekday>? = none,
 }
 
-internal fn StayTerms.mistake(self) -> InvalidRules? {
-  claim (result is none) == every mistake: InvalidRules { not @has_mistake(mistake) }
-  claim if result is some(mistake) { @has_mistake(mistake) }
-
-  if @min_nights < 1 { return :min_nights_below_one }
-  if @max_nights is some(most) and most < @min_nights { return :max_nights_below_min }
-  if @bookings.first_where(booking => booking.departure.is_before(booking.arrival)) is some(bad) {
-    return :booking_ends_before_it_begins(bad.arrival, bad.departure)
-  }
-
-  if @seasons.first_where(season => season.min_nights is some(least) and least < 1) is some(bad) {
-    return :season_min_nights_below_one(bad.first, bad.last)
-  }
-
-  if @seasons.first_where(season => season.last.is_before(season.first)) is some(bad) {
-    return :season_ends_before_it_begins(bad.first, bad.last)
-  }
-
-  none
-}
-
 // The rest says what the terms mean. Claims are written in these terms, and no code calls them.
-
-pub spec fn StayTerms.has_mistake(self, mistake: InvalidRules) -> Bool {
-  match mistake {
-    :min_nights_below_one => @min_nights < 1
-    :max_nights_below_min => @max_nights is some(most) and most < @min_nights
-    :booking_ends_before_it_begins(arrival, departure) =>
-      precedes(departure, arrival) and @bookings.has(Booking { arrival, departure })
-    :season_min_nights_below_one(first, last) => any season in @seasons {
-      season.has_dates(first, last) and season.min_nights is some(least) and least < 1
-    }
-    :season_ends_before_it_begins(first, last) => precedes(last, first)
-      and any season in @seasons { season.has_dates(first, last) }
-    else => false
-  }
-}
 
 // Whether a stay is within the maximum, and all of its nights are free.
 pub spec fn StayTerms.has_room_for(self, arrival: Date, departure: Date) -> Bool {
