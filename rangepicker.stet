@@ -101,19 +101,8 @@ pub fn Picker.new(
     }
   }
 
-  view = View(opening_day(rules), months_shown, looks_back: rules.period is :past)
+  view = View(rules.opening_day(), months_shown, looks_back: rules.period is :past)
   Picker { availability: Availability(rules), selection: :nothing, view, week_start }
-}
-
-// Today, or else the nearest day to it from `earliest` to `latest`, if there are any such days.
-fn opening_day(rules: Rules) -> Date {
-  if rules.earliest is some(earliest) and rules.latest is some(latest) and latest < earliest {
-    return rules.today
-  }
-
-  if rules.earliest is some(earliest) and rules.today < earliest { return earliest }
-  if rules.latest is some(latest) and latest < rules.today { return latest }
-  rules.today
 }
 
 pub fn Picker.rules(self) -> read Rules { @availability.rules }
