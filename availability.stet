@@ -120,7 +120,7 @@ fn Availability.first_usual_end(self, first: Date) -> Date? {
 // If a gap opens on this day and `fill_gaps` lets it be taken whole, returns its closing day.
 fn Availability.offered_gap(self, opening: Date) -> Date? {
   claim every closing: Date {
-    (result == some(closing)) == @rules.offers_gap(opening, closing)
+    (result == some(closing)) == @rules.allows_whole_gap(opening, closing)
   }
 
   terms = try @rules.stay_terms
@@ -139,7 +139,7 @@ fn Availability.offered_gap(self, opening: Date) -> Date? {
 
 // Returns the soonest allowed end from the opening day of an offered gap, short of its closing day.
 fn Availability.early_end(self, opening: Date, closing: Date) -> Date? {
-  proved require @rules.offers_gap(opening, closing)
+  proved require @rules.allows_whole_gap(opening, closing)
 
   claim if result is some(soonest) {
     @rules.allows(opening, soonest) and precedes(soonest, closing)

@@ -29,7 +29,8 @@ pub data Rules {
 // The rest says what the rules mean. Claims are written in these terms, and no code calls them.
 
 pub spec fn Rules.allows(self, first: Date, last: Date) -> Bool {
-  @has_room_for(first, last) and (@meets_usual_terms(first, last) or @fills_gap(first, last))
+  @has_room_for(first, last)
+    and (@meets_usual_terms(first, last) or @waives_usual_terms(first, last))
 }
 
 // The rules that every range keeps to, even a whole gap.
@@ -50,8 +51,8 @@ pub spec fn Rules.meets_usual_terms(self, first: Date, last: Date) -> Bool {
     and @is_end_weekday(last)
 }
 
-// Whether `fill_gaps` is on, and this is a whole gap with neither end in a closed season.
-pub spec fn Rules.fills_gap(self, first: Date, last: Date) -> Bool {
+// They're waived if `fill_gaps` is on, and this is a whole gap with neither end in a closed season.
+pub spec fn Rules.waives_usual_terms(self, first: Date, last: Date) -> Bool {
   @stay_terms is some(terms)
     and terms.fill_gaps
     and terms.is_gap(first, last)
@@ -103,8 +104,9 @@ pub spec fn Rules.has_end(self, first: Date) -> Bool {
   any last: Date { @allows(first, last) }
 }
 
-pub spec fn Rules.offers_gap(self, opening: Date, closing: Date) -> Bool {
-  @has_room_for(opening, closing) and @fills_gap(opening, closing)
+// Whether this is a whole gap that's allowed, with or without meeting the usual terms.
+pub spec fn Rules.allows_whole_gap(self, opening: Date, closing: Date) -> Bool {
+  @has_room_for(opening, closing) and @waives_usual_terms(opening, closing)
 }
 
 // With `fill_gaps` on, a whole gap is never kept from anyone for its weekdays or for being too

@@ -104,7 +104,7 @@ pub spec fn Rules.explains_end(self, reason: Reason, first: Date, last: Date) ->
     :night_booked(night) => @is_booked(night) and is_night_of(night, first, last)
     :before_start => precedes(last, first)
     :crosses_blocked(day) => @blocked.has(day) and precedes(first, day) and precedes(day, last)
-    :whole_gap_only(closing) => @offers_gap(first, closing)
+    :whole_gap_only(closing) => @allows_whole_gap(first, closing)
       and is_night_of(last, first, closing)
       and every other: Date {
         if @allows(first, other) { other == closing }
@@ -183,5 +183,5 @@ pub spec fn Rules.is_open_to_start(self, day: Date) -> Bool {
   @is_in_period(day)
     and not @blocked.has(day)
     and not @is_booked(day)
-    and (@is_start_weekday(day) or any closing: Date { @offers_gap(day, closing) })
+    and (@is_start_weekday(day) or any closing: Date { @allows_whole_gap(day, closing) })
 }
