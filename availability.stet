@@ -61,17 +61,20 @@ pub fn Availability.fault(self, selection: Selection) -> Fault? {
 
   match selection {
     :nothing => none
-    :started(first) => @start_fault(first)
-    :finished(range) => {
-      reason = try @range_refusal(range.first, range.last)
-      @start_fault(range.first) else Fault { end: :last, date: range.last, reason }
-    }
+    :started(first) => first_day_fault(first, try @start_refusal(first))
+    :finished(range) => @range_fault(range.first, range.last)
   }
 }
 
-fn Availability.start_fault(self, first: Date) -> Fault? {
-  Fault { end: :first, date: first, reason: try @start_refusal(first) }
+// An allowed range needs no search for another last day, so that waits until this one is refused.
+fn Availability.range_fault(self, first: Date, last: Date) -> Fault? {
+  if @first_day_refusal(first) is some(reason) { return first_day_fault(first, reason) }
+  reason = try @last_day_refusal(first, last)
+  if @first_fitting_end(first) is none { return first_day_fault(first, :no_possible_end) }
+  Fault { end: :last, date: last, reason }
 }
+
+fn first_day_fault(date: Date, reason: Reason) -> Fault { Fault { end: :first, date, reason } }
 
 // Returns why this day isn't offered as a first day, or none if it is.
 pub fn Availability.start_refusal(self, day: Date) -> Reason? {
@@ -154,15 +157,6 @@ fn Availability.early_end(self, opening: Date, closing: Date) -> Date? {
   if not @seasons.is_start_weekday(opening) { return none }
   last = try @first_usual_end(opening)
   if last.is_before(closing) { last } else { none }
-}
-
-// Returns why this range isn't allowed, or none if it is. The first day's faults come first.
-pub fn Availability.range_refusal(self, first: Date, last: Date) -> Reason? {
-  claim (result is none) == @rules.allows(first, last)
-  claim if result is some(reason) { @rules.explains_range(reason, first, last) }
-  claim if result is some(reason) { @rules.leads_for_range(reason, first, last) }
-
-  @first_day_refusal(first) else @last_day_refusal(first, last)
 }
 
 // Returns why a range can't end on `last`, supposing that it can start on `first`.

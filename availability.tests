@@ -1,5 +1,11 @@
 import ./test/helpers { date, july, rental }
 import ./rules { Period }
+import ./selection { DateRange }
+
+// Returns why a range is refused, whichever end is at fault.
+fn Availability.reason_for(self, first: Date, last: Date) -> Reason? {
+  @fault(:finished(DateRange { first, last }))?.reason
+}
 
 test "limits may meet, and leave just one range" {
   days = Availability(Rules { ..rental(), earliest: july(9), latest: july(9), max_days: 1 })
@@ -15,45 +21,45 @@ test "limits may cross, and leave no range" {
 
 test "today is in both the future and the past" {
   future = Availability(Rules { today: july(10), period: :future })
-  expect future.range_refusal(july(10), july(11)) is none
-  expect future.range_refusal(july(9), july(11)) == :in_the_past
+  expect future.reason_for(july(10), july(11)) is none
+  expect future.reason_for(july(9), july(11)) == :in_the_past
 
   past = Availability(Rules { today: july(10), period: :past })
-  expect past.range_refusal(july(9), july(10)) is none
-  expect past.range_refusal(july(9), july(11)) == :in_the_future
+  expect past.reason_for(july(9), july(10)) is none
+  expect past.reason_for(july(9), july(11)) == :in_the_future
 
   any_time = Availability(Rules { today: july(10), period: :any_time })
-  expect any_time.range_refusal(date("0000-01-01"), date("9999-12-31")) is none
+  expect any_time.reason_for(date("0000-01-01"), date("9999-12-31")) is none
 }
 
 test "the earliest and latest days are allowed, and nothing beyond them" {
   days = Availability(Rules { ..rental(), earliest: july(5), latest: july(20) })
-  expect days.range_refusal(july(5), july(20)) is none
-  expect days.range_refusal(july(4), july(20)) == :too_early
-  expect days.range_refusal(july(5), july(21)) == :too_late
+  expect days.reason_for(july(5), july(20)) is none
+  expect days.reason_for(july(4), july(20)) == :too_early
+  expect days.reason_for(july(5), july(21)) == :too_late
 }
 
 test "a range can't start on, end on or cross a blocked day" {
   days = Availability(Rules { ..rental(), blocked: [july(20), july(10), july(20), july(15)] })
-  expect days.range_refusal(july(11), july(14)) is none
-  expect days.range_refusal(july(10), july(14)) == :blocked
-  expect days.range_refusal(july(11), july(15)) == :blocked
-  expect days.range_refusal(july(11), july(25)) == :crosses_blocked(july(15))
+  expect days.reason_for(july(11), july(14)) is none
+  expect days.reason_for(july(10), july(14)) == :blocked
+  expect days.reason_for(july(11), july(15)) == :blocked
+  expect days.reason_for(july(11), july(25)) == :crosses_blocked(july(15))
 }
 
 test "a length counts both ends" {
   days = Availability(Rules { ..rental(), min_days: 3, max_days: 5 })
-  expect days.range_refusal(july(10), july(9)) == :before_start
-  expect days.range_refusal(july(10), july(11)) == :too_short(3)
-  expect days.range_refusal(july(10), july(each(12, 14))) is none
-  expect days.range_refusal(july(10), july(15)) == :too_long(5)
+  expect days.reason_for(july(10), july(9)) == :before_start
+  expect days.reason_for(july(10), july(11)) == :too_short(3)
+  expect days.reason_for(july(10), july(each(12, 14))) is none
+  expect days.reason_for(july(10), july(15)) == :too_long(5)
 }
 
 test "each end has its own weekdays" {
   days = Availability(Rules { ..rental(), start_weekdays: [:saturday], end_weekdays: [:friday] })
-  expect days.range_refusal(july(3), july(9)) is none
-  expect days.range_refusal(july(2), july(9)) == :not_a_start_weekday
-  expect days.range_refusal(july(3), july(10)) == :not_an_end_weekday
+  expect days.reason_for(july(3), july(9)) is none
+  expect days.reason_for(july(2), july(9)) == :not_a_start_weekday
+  expect days.reason_for(july(3), july(10)) == :not_an_end_weekday
 }
 
 test "no start is offered between blocked days that are too close for any range" {
@@ -131,18 +137,18 @@ test "a last day's reasons come in order" {
     end_weekdays: [:monday],
   }
 
-  expect Availability(rules).range_refusal(july(5), july(2)) == :blocked
-  expect Availability(rules).range_refusal(july(5), july(3)) == :before_start
-  expect Availability(rules).range_refusal(july(5), july(10)) == :blocked
+  expect Availability(rules).last_day_refusal(july(5), july(2)) == :blocked
+  expect Availability(rules).last_day_refusal(july(5), july(3)) == :before_start
+  expect Availability(rules).last_day_refusal(july(5), july(10)) == :blocked
   rules.blocked = [july(8), july(7)]
-  expect Availability(rules).range_refusal(july(5), july(10)) == :crosses_blocked(july(7))
+  expect Availability(rules).last_day_refusal(july(5), july(10)) == :crosses_blocked(july(7))
   rules.blocked = []
-  expect Availability(rules).range_refusal(july(5), july(10)) == by_length
+  expect Availability(rules).last_day_refusal(july(5), july(10)) == by_length
   rules = Rules { ..rules, min_days: 1, max_days: none }
-  expect Availability(rules).range_refusal(july(5), july(10)) == :not_an_end_weekday
+  expect Availability(rules).last_day_refusal(july(5), july(10)) == :not_an_end_weekday
 }
 
 test "a range is refused for its first day before its last" {
   days = Availability(Rules { ..rental(), latest: july(20), start_weekdays: [:saturday] })
-  expect days.range_refusal(july(5), july(21)) == :not_a_start_weekday
+  expect days.reason_for(july(5), july(21)) == :not_a_start_weekday
 }

@@ -128,11 +128,6 @@ pub spec fn Rules.explains_end(self, reason: Reason, first: Date, last: Date) ->
   }
 }
 
-// The same for a whole range, which may be refused for its first day or for its last.
-pub spec fn Rules.explains_range(self, reason: Reason, first: Date, last: Date) -> Bool {
-  @explains_end(reason, first, last) or not @has_end(first) and @explains_start(reason, first)
-}
-
 pub spec fn Rules.explains_day(self, reason: Reason, day: Date) -> Bool {
   match reason {
     :in_the_past => @period is :future and precedes(day, @today)
@@ -166,15 +161,6 @@ pub spec fn Rules.leads_at_start(self, reason: Reason, day: Date) -> Bool {
 pub spec fn Rules.leads_at_end(self, reason: Reason, first: Date, last: Date) -> Bool {
   every other: Reason {
     if @explains_end(other, first, last) { not other.is_listed_before(reason) }
-  }
-}
-
-// The same for a whole range, where a fault of the first day itself comes before any of the last.
-pub spec fn Rules.leads_for_range(self, reason: Reason, first: Date, last: Date) -> Bool {
-  if @is_open_to_start(first) {
-    @explains_end(reason, first, last) and @leads_at_end(reason, first, last)
-  } else {
-    @explains_start(reason, first) and @leads_at_start(reason, first)
   }
 }
 
