@@ -13,12 +13,14 @@ pub type Availability {
   blocked: List<DayNumber>,
   booked: BookedNights,
   seasons: Seasons,
+  most_nights: Int,
 }
   claim @rules.min_days >= 1
   claim if @rules.max_days is some(most) { most >= 1 }
   claim if @rules.stay_terms is not none {
     every day: Date { @rules.min_nights_on(day) >= 1 }
   }
+  claim @most_nights == most_nights(@rules)
   claim @blocked.is_sorted()
   claim every day in @rules.blocked { @blocked.has(time.epoch_day(day)) }
   claim every number in @blocked {
@@ -51,7 +53,7 @@ pub fn Availability.new(take rules: Rules) -> Availability fails InvalidRules {
   }
 
   seasons = Seasons(rules)
-  Availability { rules, blocked, booked, seasons }
+  Availability { most_nights: most_nights(rules), rules, blocked, booked, seasons }
 }
 
 // Returns what's wrong with a selection, or none if it's allowed.
@@ -116,7 +118,7 @@ fn Availability.first_fitting_end(self, first: Date) -> Date? {
 
 // Returns the first day that meets the minimum lengths from `first`, and has an end weekday.
 fn Availability.first_usual_end(self, first: Date) -> Date? {
-  shortest = try first.plus_days(max(@rules.min_days - 1, @seasons.min_nights_on(first)))
+  shortest = try first.plus_days(@fewest_nights(first))
   @seasons.next_end_day(shortest)
 }
 
@@ -131,10 +133,7 @@ fn Availability.offered_gap(self, opening: Date) -> Date? {
   closing = try @booked.gap_from(opening)
   if @day_refusal(opening) is not none or @day_refusal(closing) is not none { return none }
   if @first_blocked(opening, closing) is not none { return none }
-
-  nights = time.days_between(opening, closing)
-  if @rules.max_days is some(most) and nights + 1 > most { return none }
-  if terms.max_nights is some(most) and nights > most { return none }
+  if time.days_between(opening, closing) > @most_nights { return none }
   if @seasons.is_closed_to_arrivals(opening) { return none }
   if @seasons.is_closed_to_departures(closing) { return none }
   closing
@@ -172,8 +171,8 @@ pub fn Availability.last_day_refusal(self, first: Date, last: Date) -> Reason? {
     return :night_booked(night)
   }
 
-  length = time.days_between(first, last) + 1
-  if length < 1 { return :before_start }
+  nights = time.days_between(first, last)
+  if nights < 0 { return :before_start }
   if @first_blocked(first, last) is some(day) { return :crosses_blocked(day) }
   if @offered_gap(first) is some(closing) {
     // A later day would have taken a booked night, so `last` isn't after `closing`.
@@ -181,7 +180,7 @@ pub fn Availability.last_day_refusal(self, first: Date, last: Date) -> Reason? {
     if @early_end(first, closing) is none { return :whole_gap_only(closing) }
   }
 
-  @length_refusal(first, length) else @seasons.end_refusal(last)
+  @length_refusal(first, nights) else @seasons.end_refusal(last)
 }
 
 pub fn Availability.is_booked(self, night: Date) -> Bool {
@@ -196,24 +195,37 @@ pub fn Availability.is_booked_before(self, day: Date) -> Bool {
   @rules.stay_terms is not none and day.plus_days(-1) is some(night) and @is_booked(night)
 }
 
-// Returns why a range from `first` can't be of this many days. Of two minimums or two maximums, it
-// names the stricter, and in a tie, the one in days.
-fn Availability.length_refusal(self, first: Date, days: Size) -> Reason? {
-  min_nights = @seasons.min_nights_on(first)
-  max_nights = @rules.stay_terms?.max_nights
-  if days < @rules.min_days and @rules.min_days - 1 >= min_nights {
-    return :too_short(@rules.min_days)
+// Returns why a range from `first` can't have this many nights. The stricter limit is named in days
+// if the rules give it in days, as they do in a tie.
+fn Availability.length_refusal(self, first: Date, nights: Size) -> Reason? {
+  (fewest, most) = (@fewest_nights(first), @most_nights)
+  if nights < fewest and fewest == nights_in(@rules.min_days) { return :too_short(@rules.min_days) }
+  if nights > most and @rules.max_days is some(days) and most == nights_in(days) {
+    return :too_long(days)
   }
 
-  if @rules.max_days is some(max_days) and days > max_days {
-    are_nights_stricter = max_nights is some(most) and most < max_days - 1
-    if not are_nights_stricter { return :too_long(max_days) }
-  }
-
-  nights = days - 1
-  if nights < min_nights { return :too_few_nights(min_nights) }
-  if max_nights is some(most) and nights > most { return :too_many_nights(most) }
+  if nights < fewest { return :too_few_nights(fewest) }
+  if nights > most { return :too_many_nights(most) }
   none
+}
+
+// The stricter of the minimums in days and in nights.
+fn Availability.fewest_nights(self, first: Date) -> Int {
+  max(nights_in(@rules.min_days), @seasons.min_nights_on(first))
+}
+
+// The stricter of the two maximums. One that isn't given is longer than any range.
+fn most_nights(rules: Rules) -> Int {
+  proved require if rules.max_days is some(most) { most >= 1 }
+
+  endless = Int.max_value()
+  min(nights_in(rules.max_days else endless), rules.stay_terms?.max_nights else endless)
+}
+
+fn nights_in(days: Int) -> Int {
+  proved require days >= 1
+
+  days - 1
 }
 
 // Returns why no range can start on this day, wherever it might end.
