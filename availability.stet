@@ -6,6 +6,7 @@ import ./dates { is_within, night_count, precedes }
 import ./rules { InvalidRules, Reason, Rules }
 import ./seasons { Seasons }
 import ./selection { Fault, Selection }
+import ./weekday { has_weekday_in }
 
 // `blocked` has the rules' blocked days, in order.
 pub type Availability {
@@ -27,17 +28,7 @@ pub type Availability {
     any day in @rules.blocked { time.epoch_day(day) == number }
   }
   claim every night: Date { @booked.has(night) == @rules.is_booked(night) }
-  claim every day: Date { @seasons.min_nights_on(day) == @rules.min_nights_on(day) }
-  claim every day: Date {
-    @seasons.is_start_weekday(day) == @rules.is_start_weekday(day)
-  }
-  claim every day: Date { @seasons.is_end_weekday(day) == @rules.is_end_weekday(day) }
-  claim every day: Date {
-    @seasons.is_closed_to_arrivals(day) == @rules.is_closed_to_arrivals(day)
-  }
-  claim every day: Date {
-    @seasons.is_closed_to_departures(day) == @rules.is_closed_to_departures(day)
-  }
+  claim @seasons.agree_with(@rules)
 
 pub fn Availability.new(take rules: Rules) -> Availability fails InvalidRules {
   claim succeeds == (old rules).is_valid()
@@ -134,8 +125,8 @@ fn Availability.offered_gap(self, opening: Date) -> Date? {
   if @day_refusal(opening) is not none or @day_refusal(closing) is not none { return none }
   if @first_blocked(opening, closing) is not none { return none }
   if time.days_between(opening, closing) > @most_nights { return none }
-  if @seasons.is_closed_to_arrivals(opening) { return none }
-  if @seasons.is_closed_to_departures(closing) { return none }
+  if @seasons.start_weekdays_on(opening).is_empty() { return none }
+  if @seasons.end_weekdays_on(closing).is_empty() { return none }
   closing
 }
 
@@ -153,7 +144,7 @@ fn Availability.early_end(self, opening: Date, closing: Date) -> Date? {
     }
   }
 
-  if not @seasons.is_start_weekday(opening) { return none }
+  if not has_weekday_in(opening, @seasons.start_weekdays_on(opening)) { return none }
   last = try @first_usual_end(opening)
   if last.is_before(closing) { last } else { none }
 }
@@ -180,7 +171,10 @@ pub fn Availability.last_day_refusal(self, first: Date, last: Date) -> Reason? {
     if @early_end(first, closing) is none { return :whole_gap_only(closing) }
   }
 
-  @length_refusal(first, nights) else @seasons.end_refusal(last)
+  if @length_refusal(first, nights) is some(reason) { return reason }
+  weekdays = @seasons.end_weekdays_on(last)
+  if weekdays.is_empty() { return :closed_to_departures }
+  if has_weekday_in(last, weekdays) { none } else { :not_an_end_weekday }
 }
 
 pub fn Availability.is_booked(self, night: Date) -> Bool {
@@ -239,8 +233,10 @@ fn Availability.first_day_refusal(self, day: Date) -> Reason? {
 
   if @day_refusal(day) is some(reason) { return reason }
   if @is_booked(day) { return :night_booked(day) }
-  reason = try @seasons.start_refusal(day)
-  if @offered_gap(day) is none { reason } else { none }
+  weekdays = @seasons.start_weekdays_on(day)
+  if weekdays.is_empty() { return :closed_to_arrivals }
+  if has_weekday_in(day, weekdays) or @offered_gap(day) is not none { return none }
+  :not_a_start_weekday
 }
 
 // Returns why no range can include this day.

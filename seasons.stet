@@ -2,7 +2,7 @@
 // just once, so an answer takes a binary search, however many there are and however they overlap.
 import time { Date, DayNumber }
 import ./dates { precedes }
-import ./rules { Reason, Rules }
+import ./rules { Rules }
 import ./stay
 import ./timeline { Timeline }
 import ./weekday { Weekday, falls_on }
@@ -11,27 +11,18 @@ pub type Seasons {
   min_nights: Timeline<Int>,
   start_weekdays: Timeline<List<Weekday>>,
   end_weekdays: Timeline<List<Weekday>>,
-  // The first day with an end weekday between each change of those weekdays and the next, in order.
-  // They let a search skip any number of closed seasons.
+  // An end day is one that has an end weekday. These are the first between each change of those
+  // weekdays and the next, in order. They let a search skip any number of closed seasons.
   reopenings: List<DayNumber>,
 }
   claim @reopenings.is_sorted()
-  claim are_open(@reopenings, @end_weekdays)
+  claim are_end_days(@reopenings, @end_weekdays)
   claim leave_none_out(@reopenings, @end_weekdays)
 
 pub fn Seasons.new(rules: Rules) -> Seasons {
   proved require rules.is_valid()
 
-  claim every day: Date { result.min_nights_on(day) == rules.min_nights_on(day) }
-  claim every day: Date { result.is_start_weekday(day) == rules.is_start_weekday(day) }
-  claim every day: Date { result.is_end_weekday(day) == rules.is_end_weekday(day) }
-  claim every day: Date {
-    result.is_closed_to_arrivals(day) == rules.is_closed_to_arrivals(day)
-  }
-
-  claim every day: Date {
-    result.is_closed_to_departures(day) == rules.is_closed_to_departures(day)
-  }
+  claim result.agree_with(rules)
 
   // Only a season can close a day, since the year-round lists of weekdays aren't empty.
   prove not rules.has_mistake(:no_start_weekdays) and not rules.has_mistake(:no_end_weekdays)
@@ -70,37 +61,19 @@ pub fn Seasons.new(rules: Rules) -> Seasons {
 
 pub fn Seasons.min_nights_on(self, arrival: Date) -> Int { @min_nights.on(arrival.day_number()) }
 
-pub fn Seasons.is_start_weekday(self, day: Date) -> Bool { is_open(day, @start_weekdays) }
-
-pub fn Seasons.is_end_weekday(self, day: Date) -> Bool { is_open(day, @end_weekdays) }
-
-pub fn Seasons.is_closed_to_arrivals(self, day: Date) -> Bool {
-  @start_weekdays.on(day.day_number()).is_empty()
+// If this list is empty, the day is closed to arrivals.
+pub fn Seasons.start_weekdays_on(self, day: Date) -> [Weekday] {
+  @start_weekdays.on(day.day_number())
 }
 
-pub fn Seasons.is_closed_to_departures(self, day: Date) -> Bool {
-  @end_weekdays.on(day.day_number()).is_empty()
-}
+// If this one is, it's closed to departures.
+pub fn Seasons.end_weekdays_on(self, day: Date) -> [Weekday] { @end_weekdays.on(day.day_number()) }
 
-// Returns why the start weekdays rule this day out. Most cells ask, so it takes just one search.
-pub fn Seasons.start_refusal(self, day: Date) -> Reason? {
-  weekdays = @start_weekdays.on(day.day_number())
-  if weekdays.is_empty() { return :closed_to_arrivals }
-  if is_on(day, weekdays) { none } else { :not_a_start_weekday }
-}
-
-// The same for the end weekdays.
-pub fn Seasons.end_refusal(self, day: Date) -> Reason? {
-  weekdays = @end_weekdays.on(day.day_number())
-  if weekdays.is_empty() { return :closed_to_departures }
-  if is_on(day, weekdays) { none } else { :not_an_end_weekday }
-}
-
-// Returns the first day from `from` on that has an end weekday, in whichever season that is.
+// Returns the first end day from `from` on, in whichever season that is.
 pub fn Seasons.next_end_day(self, from: Date) -> Date? {
-  claim if result is some(next) { @is_end_weekday(next) and not precedes(next, from) }
+  claim if result is some(next) { is_end_day(next, @end_weekdays) and not precedes(next, from) }
   claim every day: Date {
-    if @is_end_weekday(day) and not precedes(day, from) {
+    if is_end_day(day, @end_weekdays) and not precedes(day, from) {
       result is some(next) and not precedes(day, next)
     }
   }
@@ -112,23 +85,23 @@ pub fn Seasons.next_end_day(self, from: Date) -> Date? {
 }
 
 fn reopenings(weekdays: Timeline<List<Weekday>>) -> List<DayNumber> {
-  claim result.is_sorted() and are_open(result, weekdays) and leave_none_out(result, weekdays)
+  claim result.is_sorted() and are_end_days(result, weekdays) and leave_none_out(result, weekdays)
 
   weekdays.change_days()
     .filter_map(change => next_before_change(Date.from_day_number(change), weekdays)?.day_number())
     .sorted()
 }
 
-// Returns the first open day from `from` on, unless the weekdays change before it comes.
+// Returns the first end day from `from` on, unless the weekdays change before it comes.
 fn next_before_change(from: Date, weekdays: Timeline<List<Weekday>>) -> Date? {
   claim if result is some(next) {
-    is_open(next, weekdays)
+    is_end_day(next, weekdays)
       and not precedes(next, from)
       and weekdays.is_steady(from.day_number(), next.day_number())
   }
 
   claim every day: Date {
-    if is_open(day, weekdays) and not precedes(day, from) {
+    if is_end_day(day, weekdays) and not precedes(day, from) {
       if result is some(next) {
         not precedes(day, next)
       } else {
@@ -156,24 +129,30 @@ fn next_on(from: Date, weekdays: [Weekday]) -> Date? {
   from.plus_days((soonest.number - from_weekday).floor_mod(7))
 }
 
-fn is_open(day: Date, weekdays: Timeline<List<Weekday>>) -> Bool {
-  is_on(day, weekdays.on(day.day_number()))
+// Whether each lookup gives what the rules mean, on every day.
+pub spec fn Seasons.agree_with(self, rules: Rules) -> Bool {
+  every day: Date {
+    @min_nights_on(day) == rules.min_nights_on(day)
+      and falls_on(day, @start_weekdays_on(day)) == rules.is_start_weekday(day)
+      and falls_on(day, @end_weekdays_on(day)) == rules.is_end_weekday(day)
+      and (@start_weekdays_on(day).size == 0) == rules.is_closed_to_arrivals(day)
+      and (@end_weekdays_on(day).size == 0) == rules.is_closed_to_departures(day)
+  }
 }
 
-fn is_on(day: Date, weekdays: [Weekday]) -> Bool {
-  number = day.weekday()
-  weekdays.any(weekday => weekday.number == number)
+spec fn is_end_day(day: Date, weekdays: Timeline<List<Weekday>>) -> Bool {
+  falls_on(day, weekdays.on(day.day_number()))
 }
 
-spec fn are_open(days: [DayNumber], weekdays: Timeline<List<Weekday>>) -> Bool {
-  every number in days { is_open(Date.from_day_number(number), weekdays) }
+spec fn are_end_days(days: [DayNumber], weekdays: Timeline<List<Weekday>>) -> Bool {
+  every number in days { is_end_day(Date.from_day_number(number), weekdays) }
 }
 
-// Whether the first open day between each change and the next is among `days`.
+// Whether the first end day between each change and the next is among `days`.
 spec fn leave_none_out(days: [DayNumber], weekdays: Timeline<List<Weekday>>) -> Bool {
   every change in weekdays.change_days() {
     every day: Date {
-      if is_open(day, weekdays)
+      if is_end_day(day, weekdays)
           and change <= time.epoch_day(day)
           and weekdays.is_steady(change, day.day_number()) {
         any number in days { change <= number <= time.epoch_day(day) }

@@ -12,6 +12,13 @@ pub table Weekday | number: Int {
   sunday          | 7
 }
 
+pub fn has_weekday_in(day: Date, weekdays: [Weekday]) -> Bool {
+  claim result == falls_on(day, weekdays)
+
+  number = day.weekday()
+  weekdays.any(weekday => weekday.number == number)
+}
+
 pub spec fn falls_on(day: Date, weekdays: [Weekday]) -> Bool {
   any weekday in weekdays { weekday.number == time.weekday_of(day) }
 }
