@@ -52,7 +52,8 @@ pub type Outcome = started(Date) | finished(DateRange) | refused(Reason)
 pub type Picker {
   availability: Availability,
   pub readonly selection: Selection,
-  // The finished range that a waiting first day replaced, which Escape brings back.
+  // The finished range that a waiting first day replaced, which Escape brings back. `select` keeps
+  // it in step with the selection.
   set_aside: DateRange? = none,
   view: View,
   week_start: Weekday,
@@ -293,13 +294,11 @@ pub fn Picker.click(edit self, day: Date) -> Outcome {
   @go_to(day)
   if @refusal(day) is some(reason) { return :refused(reason) }
   if @selection.ending_on(day) is some(range) {
-    @selection = :finished(range)
-    @set_aside = none
+    @select(:finished(range))
     return :finished(range)
   }
 
-  if @selection is :finished(range) { @set_aside = range }
-  @selection = :started(day)
+  @select(:started(day))
   :started(day)
 }
 
@@ -358,12 +357,16 @@ pub fn Picker.press(edit self, key: Key) -> Outcome? {
     :shift_page_up => @view.turn(-12)
     :shift_page_down => @view.turn(12)
     :enter => return @click(@focus())
-    :escape => if @selection is :started(_) {
-      @selection = if @set_aside.take() is some(range) { :finished(range) } else { :nothing }
-    }
+    :escape => @escape()
   }
 
   none
+}
+
+// Gives up a first day that's waiting, and goes back to any range that was set aside for it.
+fn Picker.escape(edit self) {
+  if @selection is not :started(_) { return }
+  @select(if @set_aside is some(range) { :finished(range) } else { :nothing })
 }
 
 // Chooses a whole range at once, such as one that was typed or saved, and focuses its first day.
@@ -378,14 +381,13 @@ pub fn Picker.choose(edit self, range: DateRange) fails Fault {
   claim if fails Fault(fault) and fault.end is :last { range.has_other_end(@rules()) }
 
   if @availability.fault(:finished(range)) is some(fault) { fail fault }
-  @selection = :finished(range)
-  @set_aside = none
+  @select(:finished(range))
   @go_to(range.first)
 }
 
-// Replaces the rules, as when midnight passes or someone else books a day. If they no longer allow
-// the selection, it's cleared, and the result says which end is at fault, and why. A range that was
-// set aside is silently forgotten if they rule out either it or the selection.
+// Replaces the rules, as when midnight passes or a booking comes in. If they no longer allow the
+// selection, it's cleared, and the result says which end is at fault, and why. A range that was set
+// aside is silently forgotten if they rule out either it or the selection.
 pub fn Picker.set_rules(edit self, take rules: Rules) -> Fault? fails InvalidRules {
   claim succeeds == (old rules).is_valid()
   claim if fails InvalidRules(mistake) { (old rules).has_mistake(mistake) }
@@ -397,15 +399,11 @@ pub fn Picker.set_rules(edit self, take rules: Rules) -> Fault? fails InvalidRul
       and @selection == if result is none { old @selection } else { :nothing }
   }
 
-  claim if succeeds {
-    @set_aside
-      == if result is none
-          and old @set_aside is some(range)
-          and @rules().allows(range.first, range.last) {
-            old @set_aside
-          } else {
-            none
-          }
+  // No other range is set aside, and one stays aside exactly if both it and the selection are
+  // still allowed.
+  claim @set_aside is none or @set_aside == old @set_aside
+  claim if succeeds and old @set_aside is some(range) {
+    (@set_aside is not none) == (result is none and @rules().allows(range.first, range.last))
   }
 
   claim if succeeds and result is some(fault) {
@@ -431,6 +429,14 @@ pub fn Picker.set_rules(edit self, take rules: Rules) -> Fault? fails InvalidRul
 pub fn Picker.clear(edit self) {
   claim identical(self, Picker { ..old self, selection: :nothing, set_aside: none })
 
-  @selection = :nothing
-  @set_aside = none
+  @select(:nothing)
+}
+
+// Every change of the selection is made here. A finished range is set aside when a first day
+// replaces it, and stays aside only for as long as a first day waits.
+fn Picker.select(edit self, selection: Selection) {
+  proved require selection.is_allowed_by(@rules())
+
+  @set_aside = if selection is :started(_) { @range() else @set_aside } else { none }
+  @selection = selection
 }
