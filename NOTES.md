@@ -15,22 +15,43 @@
 9. The passing of time never makes my rules invalid.
 
 ## Other rules
+### The focus and the months
 - A picker opens on today, or on `earliest` or `latest` if today is outside them. If `latest` is before `earliest`, it opens on today. When several months are shown, the others come before that month for a `:past` period, and after it otherwise.
-- The focus can rest on an unavailable day, so that its reason can be read out. A refused click moves the focus too.
+- The focus can rest on an unavailable day, so that its reason can be read out. A refused click moves the focus too, and an accepted `choose` moves it to the first day. Escape and new rules move neither the focus nor the months.
 - An arrow key scrolls only when the focus leaves the shown months. A page key turns them all.
 - Paging from the 31st to a shorter month lands on its last day, and the next page goes on from that day.
 - A key that would take the focus outside the years 0 to 9999 leaves it where it is.
-- The pointer and the keys share one focus, so a preview stays when the pointer leaves the calendar. Hovering never scrolls, and a hover on a day that isn't shown is ignored.
-- Of several reasons for a day, I'm given the first by `Reason.position` in rules.stet, and of several blocked days or booked nights in a range, the earliest. A booked night is named ahead of a blocked day that the range would cross, even an earlier one.
-- Rules with `latest` before `earliest` are valid, and allow no range. As new rules, they replace the old ones and drop any selection.
-- When `choose` refuses a range or `set_rules` drops a selection, I'm told the end at fault, its date and the reason. The first day is at fault exactly when it wouldn't be offered as a start, with the reason that its cell would give if nothing were chosen. Otherwise the last day is.
-- While a first day waits for its last, each day before it is judged as a first day, and previews nothing. If it's available, a click or Enter makes it the new first day.
-- When new rules rule out a finished range, all of it is dropped, even if only its last day is at fault.
-- New rules never move the focus.
-- With stay terms, a range is a stay, which takes the night of each of its days but the last. So it may end on the day that a booking begins, or begin on the day that one ends. A blocked day is closed even for a departure.
-- The limits in days apply beside the limits in nights, and no season loosens them. Limits in days and nights that contradict each other are valid, and allow no stay, except a whole gap under `fill_gaps`.
-- A stay's minimum of nights and its start weekdays go by its arrival date, and its end weekdays by its departure date. Each comes from the last-listed season that covers the date and gives it, or else from the year-round rules.
-- A season with an empty list of weekdays, or a minimum above the maximum, is valid. A stay may still run through it.
-- A cell says whether its night and the night before are booked even if its day is past, blocked or outside the limits.
-- An empty list of weekdays rules a gap out only if it's the list in force for arrivals on its opening day, or for departures on its closing day. One that a later season replaces doesn't, and nor does one in the middle of the gap.
-- I'm told that a gap has to be taken whole even if it would be the only stay from its opening day with `fill_gaps` off, as a free week is under a minimum of seven nights. A typed range that runs backward from an opening day is still refused for that.
+- The pointer and the keys share one focus, so a preview stays when the pointer leaves the calendar. Hovering never scrolls.
+
+### The selection
+- While a first day waits, it and each later day is judged as a last day. Each earlier day is judged as a first day, and previews nothing.
+- When a click or Enter starts a range, any finished one is set aside, and no longer counts as chosen. Escape brings it back, even if the waiting first day has since moved earlier. It's silently forgotten when another range is finished or accepted by `choose`, on `clear()`, or when new rules rule out either it or the waiting first day.
+- A cell says whether its night and the night before are booked even if its day is past, blocked or outside the limits. Without stay terms, neither is.
+
+### Reasons
+- Of several blocked days or booked nights in a range, I'm told the earliest. A booked night is named ahead of a blocked day that the range would cross, even an earlier one.
+- When a `Fault` names the first day, its reason is the one that the day's cell would give if nothing were chosen.
+- When a limit in days and one in nights are equally strict, I'm told the days. N nights are N + 1 days.
+- I'm told that a day is closed to arrivals, or to departures, only where the list of weekdays in force is empty. A minimum above the maximum doesn't close it in that sense.
+- Where a whole gap is the only stay from its opening day, each earlier departure tells me to take it whole, in place of any reason about length or weekday. That's so even if it would be the only stay with `fill_gaps` off, as a free week is under a minimum of seven nights. A typed range that runs backward from an opening day is still refused for that.
+
+### Stays and gaps
+- Bookings may overlap and be in any order, and one with equal dates takes no night.
+- The limits in days apply beside the limits in nights, and no season loosens them.
+- A stay's minimum of nights and its start weekdays go by its arrival date, and its end weekdays by its departure date. Each comes from the last-listed season that covers the date and gives it, whether that's stricter or looser, or else from the year-round rules.
+- A gap opens on the day that one party leaves, and closes on the day that the next one comes. `fill_gaps` waives nothing for a part of it.
+- The maximums, the period, `earliest`, `latest` and blocked days apply to a whole gap, at either end or inside. An empty list of weekdays rules it out only if it's the list in force for arrivals on its opening day, or for departures on its closing day. A gap that's ruled out is judged as if `fill_gaps` were off.
+
+### Invalid rules
+- Rules are invalid in just these cases, and I'm told the first that applies. A bad booking or season is named by its two dates, and of several with that mistake, the first listed is named.
+  1. `min_days` is below 1.
+  2. `max_days` is below `min_days`.
+  3. The year-round `start_weekdays` is empty.
+  4. The year-round `end_weekdays` is empty.
+  5. The year-round `min_nights` is below 1.
+  6. `max_nights` is below the year-round `min_nights`.
+  7. A booking ends before it begins.
+  8. A season's `min_nights` is below 1.
+  9. A season ends before it begins.
+- Valid rules may allow no range, as when `latest` is before `earliest`, or Saturday to Saturday has `max_days: 7`. Every day is then unavailable. As new rules, they replace the old ones and drop any selection.
+- Limits in days and nights that contradict each other are valid, and allow no stay. A season's minimum above the maximum is valid too, and nobody can arrive under it, though a stay may run through the season. In both cases, `fill_gaps` still lets a whole gap be taken if it's within the maximums.
